@@ -1,0 +1,64 @@
+// Interval arithmetic. Each operation rounds outward, so if the operands contain some real numbers,
+// the result contains the exact answer for them. That's what makes an error bound a true one.
+
+// The real numbers from low to high. An infinite end means that nothing is known on that side.
+pub type Interval { pub readonly low: F64, pub readonly high: F64 }
+
+pub fn next_up(x: F64) -> F64 { x.nextafter(F64.infinity()) }
+fn next_down(x: F64) -> F64 { x.nextafter(-F64.infinity()) }
+
+pub fn exactly(x: F64) -> Interval { Interval { low: x, high: x } }
+
+pub fn between(low: F64, high: F64) -> Interval {
+  require low <= high
+
+  Interval { low, high }
+}
+
+// Contains every number that rounds to x, such as the decimal that x was read from or prints as.
+pub fn around(x: F64) -> Interval { widened(x, x) }
+
+// Steps past ends that were rounded to the nearest float.
+fn widened(low: F64, high: F64) -> Interval {
+  if not (low <= high) { return unknown() }
+  Interval { low: next_down(low), high: next_up(high) }
+}
+
+fn unknown() -> Interval { Interval { low: -F64.infinity(), high: F64.infinity() } }
+
+// A corner such as 0 times infinity is NaN. It can be left out, since the others cover its limits.
+fn spanning(a: F64, b: F64, c: F64, d: F64) -> Interval {
+  widened(
+    a.min_ignoring_nan(b).min_ignoring_nan(c).min_ignoring_nan(d),
+    a.max_ignoring_nan(b).max_ignoring_nan(c).max_ignoring_nan(d),
+  )
+}
+
+// The greatest distance from zero of any number in the interval.
+pub fn Interval.magnitude(self) -> F64 { max(@low.abs(), @high.abs()) }
+
+pub fn Interval.negated(self) -> Interval { Interval { low: -@high, high: -@low } }
+
+pub fn Interval.plus(self, other: Interval) -> Interval {
+  widened(@low + other.low, @high + other.high)
+}
+
+pub fn Interval.minus(self, other: Interval) -> Interval { @plus(other.negated()) }
+
+pub fn Interval.times(self, other: Interval) -> Interval {
+  spanning(@low * other.low, @low * other.high, @high * other.low, @high * other.high)
+}
+
+pub fn Interval.squared(self) -> Interval { @times(self) }
+
+pub fn Interval.over(self, divisor: Interval) -> Interval {
+  if divisor.low <= 0.0 <= divisor.high { return unknown() }
+  spanning(@low / divisor.low, @low / divisor.high, @high / divisor.low, @high / divisor.high)
+}
+
+// Contains the square roots of the numbers that have one.
+pub fn Interval.sqrt(self) -> Interval { widened(max(@low, 0.0).sqrt(), @high.sqrt()) }
+
+// F64.exp is off by less than one unit in the last place. Just below a power of two, that unit is
+// two floats wide, so this takes two steps.
+pub fn Interval.exp(self) -> Interval { widened(next_down(@low.exp()), next_up(@high.exp())) }
