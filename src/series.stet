@@ -1,0 +1,106 @@
+// The series for the center of a sphere. With Biot number Bi and Fourier number Fo, the fraction of
+// the starting difference from the air that remains is
+//
+//     a(1) - a(2) + a(3) - ...,  where a(n) = C(n) exp(-λ(n)² Fo).
+//
+// λ(n) is the root of 1 - λ cot λ = Bi between (n - 1)π and nπ. C(n) is the size of the textbook
+// coefficient 4 (sin λ - λ cos λ) / (2λ - sin 2λ), and putting that equation into it gives
+//
+//     C = 2 Bi sqrt(λ² + (Bi - 1)²) / (λ² + Bi (Bi - 1)).
+//
+// The bound on the terms left out: as a function of λ², C has a slope with the sign of
+// -(λ² + (Bi - 1)(Bi - 2)). That product is at least -1/4, and λ(n) > π from n = 2 on, so C(n)
+// falls from there, and a(n) falls to zero. What's left after any term is thus an alternating
+// series of shrinking terms, whose sum lies between zero and its own first term.
+import math { pi }
+import ./interval { Interval, around, between, exactly, next_up }
+import ./search
+
+// The parts of a term that don't depend on the time: λ and C above.
+pub data Term { eigenvalue: Interval, coefficient: Interval }
+
+fn Term.size_at(self, fourier: Interval) -> Interval {
+  @coefficient.times(@eigenvalue.squared().times(fourier).negated().exp())
+}
+
+// The first terms of the series. The last one held is the first one left out of the sum. The count
+// that's summed is always odd, so the sum is never below the whole series.
+pub type Series { biot: Interval, terms: List<Term> } where terms.size >= 2, terms.size % 2 == 0
+
+pub fn Series.new(biot: Interval) -> Series {
+  Series { biot, terms: [term(biot, 0), term(biot, 1)] }
+}
+
+pub fn Series.add_two_terms(edit self) {
+  @terms += [term(@biot, @terms.size), term(@biot, @terms.size + 1)]
+}
+
+pub fn Series.term_count(self) -> Int { @terms.size - 1 }
+
+pub fn Series.sum_at(self, fourier: Interval) -> Interval {
+  var sum = exactly(0.0)
+
+  // Adding the smallest terms first loses the least to rounding.
+  for index in reverse 0..@term_count() {
+    size = @terms[index].size_at(fourier)
+    sum = if index % 2 == 0 { sum.plus(size) } else { sum.minus(size) }
+  }
+
+  sum
+}
+
+// Contains the sum of all the terms that sum_at leaves out.
+pub fn Series.omitted_at(self, fourier: Interval) -> Interval {
+  between(-@terms[@term_count()].size_at(fourier).magnitude(), 0.0)
+}
+
+// The first term has index 0.
+fn term(biot: Interval, index: Int) -> Term {
+  eigenvalue = find_eigenvalue(biot, index)
+  Term { eigenvalue, coefficient: coefficient(biot, eigenvalue) }
+}
+
+// Writes λ as index π + angle. The Biot number rises with the angle from 0 to π, so the root is
+// between an angle where it's surely too low and one where it's surely too high.
+fn find_eigenvalue(biot: Interval, index: Int) -> Interval {
+  above_pi = next_up(pi)  // The float pi is below π, so every angle that's tried is too.
+  low = search.boundary(0.0, above_pi, angle => biot_for(index, angle).high >= biot.low).before
+  high = search.boundary(0.0, above_pi, angle => biot_for(index, angle).low > biot.high).after
+  times_pi(index).plus(between(low, high))
+}
+
+fn times_pi(n: Int) -> Interval { around(pi).times(exactly(F64(n))) }
+
+// 1 - λ cot λ, for λ = index π + angle.
+fn biot_for(index: Int, angle: F64) -> Interval {
+  first_part = one_minus_x_cot_x(angle)
+
+  // A zero that's rounded outward, times a tiny angle's cotangent, could swamp a tiny Biot number.
+  if index == 0 { return first_part }
+  cotangent = exactly(1.0).minus(first_part).over(exactly(angle))
+  first_part.minus(times_pi(index).times(cotangent))
+}
+
+// Lambert's continued fraction x² / (3 - x² / (5 - x² / (7 - ...))), for 0 < x < π. Unlike the
+// plain formula, it keeps its precision for the small x that a small Biot number gives.
+fn one_minus_x_cot_x(x: F64) -> Interval {
+  square = exactly(x).squared()
+
+  // The levels past the 16th come to less than 1, since π² / (35 - 1) does.
+  var fraction = between(0.0, 1.0)
+  for level in reverse 1..=16 {
+    fraction = square.over(exactly(F64(2 * level + 1)).minus(fraction))
+  }
+
+  fraction
+}
+
+fn coefficient(biot: Interval, eigenvalue: Interval) -> Interval {
+  // The scale cancels out. It keeps the square of a huge Biot number from overflowing.
+  scale = exactly(max(biot.low, 1.0))
+  b = biot.over(scale)
+  b_less_one = biot.minus(exactly(1.0)).over(scale)
+  square = eigenvalue.over(scale).squared()
+  numerator = exactly(2.0).times(b).times(square.plus(b_less_one.squared()).sqrt())
+  numerator.over(square.plus(b.times(b_less_one)))
+}

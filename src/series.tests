@@ -1,0 +1,78 @@
+fn Interval.is_near(self, x: F64, tolerance: F64) -> Bool {
+  @low.is_near(x, tolerance) and @high.is_near(x, tolerance)
+}
+
+// From 0.001 to 1,000, evenly in the logarithm.
+type BiotStep = Int where -300 <= it <= 300
+
+fn biot_of(step: BiotStep) -> Interval { exactly(F64(10).pow(F64(step) / 100.0)) }
+
+test "the first term matches the textbook table" {
+  (biot, eigenvalue, size) = each(
+    (0.01, 0.1730, 1.0030),
+    (0.1, 0.5423, 1.0298),
+    (1.0, 1.5708, 1.2732),
+    (5.0, 2.5704, 1.7870),
+    (10.0, 2.8363, 1.9249),
+    (100.0, 3.1102, 1.9990),
+  )
+  first = term(exactly(biot), 0)
+  expect first.eigenvalue.is_near(eigenvalue, 0.00005)
+  expect first.coefficient.is_near(size, 0.00005)
+}
+
+test "each term fits the textbook formulas, and the coefficients fall" (step: BiotStep) {
+  biot = biot_of(step)
+  for index in 0..12 {
+    found = term(biot, index)
+    x = found.eigenvalue.low
+    expect F64(index) * pi < x and found.eigenvalue.high < F64(index + 1) * pi
+    expect biot.is_near(1.0 - x / x.tan(), 1e-7 * biot.low)
+
+    textbook = 4.0 * (x.sin() - x * x.cos()) / (2.0 * x - (2.0 * x).sin())
+    expect found.coefficient.is_near(if index % 2 == 0 { textbook } else { -textbook }, 1e-10)
+    if index >= 1 {
+      expect term(biot, index + 1).coefficient.high < found.coefficient.low
+    }
+  }
+}
+
+test "the extremes of the Biot number keep their precision" {
+  lumped = term(exactly(3e-200), 0)
+  expect lumped.eigenvalue.is_near(3e-100, 1e-114)
+  expect lumped.coefficient.is_near(1.0, 1e-13)
+
+  fixed_surface = term(exactly(1e300), 2)
+  expect fixed_surface.eigenvalue.is_near(3.0 * pi, 1e-13)
+  expect fixed_surface.coefficient.is_near(2.0, 1e-13)
+}
+
+// For a Biot number of 1, the method of images gives the answer with no eigenvalues.
+fn remaining_by_images(fourier: F64) -> F64 {
+  var remaining = 1.0, sign = -1.0
+  for image in 0..100 {
+    remaining += 2.0 * sign * (F64(2 * image + 1) / (2.0 * fourier.sqrt())).erfc()
+    sign = -sign
+  }
+
+  remaining
+}
+
+test "the sum and the terms left out contain the exact answer" {
+  fourier = each(0.0001, 0.003, 0.02, 0.1, 0.5, 2.0)
+  exact = remaining_by_images(fourier)
+  var series = Series.new(exactly(1.0))
+  for pair in 0..15 {
+    expect series.term_count() == 2 * pair + 1
+    whole = series.sum_at(exactly(fourier)).plus(series.omitted_at(exactly(fourier)))
+
+    // The images are summed in plain floats, with an error of their own.
+    expect whole.low - 1e-15 <= exact <= whole.high + 1e-15
+    series.add_two_terms()
+  }
+}
+
+test "the bound is the size of the first term left out" {
+  second_term = 4.0 / (3.0 * pi) * (-2.25 * pi * pi * 0.1).exp()
+  expect Series.new(exactly(1.0)).omitted_at(exactly(0.1)).low.is_near(-second_term, 1e-14)
+}
