@@ -1,0 +1,112 @@
+// Finds the time for the center to reach the target, and bounds the error at that time.
+import ./figures
+import ./interval { Interval, around }
+import ./problem { Positive, Problem, Rejection }
+import ./search
+import ./series { Series }
+
+const min_time_figures = 6
+const error_figures = 2
+const longest_seconds = 1e308  // The last power of ten that an F64 holds.
+
+// The errors are upper bounds in °C, and hold for `seconds` as it prints.
+pub data Estimate {
+  seconds: F64,
+  biot: F64,
+  term_count: Int,
+  omitted_error: F64,  // What the terms left out could add to the center's temperature.
+  total_error: F64,    // How far the center could be from the target, with all rounding counted.
+}
+
+pub type Refusal =
+  | unreachable(Rejection)
+  | tolerance_too_fine(best_error: F64)
+  | out_of_range  // The working overflows or underflows.
+
+pub fn estimate(problem: Problem, tolerance: Positive) -> Estimate {
+  if problem.rejection() is some(reason) { fail Refusal.unreachable(reason) }
+  var curve = Curve.new(problem)
+  if problem.target == problem.start {
+    // The series converges too slowly at time 0 to be used, and isn't needed.
+    return Estimate {
+      seconds: 0.0,
+      biot: curve.biot,
+      term_count: 0,
+      omitted_error: 0.0,
+      total_error: 0.0,
+    }
+  }
+
+  var best_error = F64.infinity(), previous_seconds = F64.infinity()
+  loop {
+    seconds = curve.seconds_to_target() else break
+    for count in min_time_figures..=figures.max_count {
+      candidate = curve.estimate_at(figures.above(seconds, count))
+      if candidate.total_error <= tolerance { return candidate }
+      best_error = best_error.min_ignoring_nan(candidate.total_error)
+    }
+
+    // Each pair of terms lowers the sum, and so shortens the time, until it's lost in rounding.
+    if not (seconds < previous_seconds) { break }
+    previous_seconds = seconds
+    curve.series.add_two_terms()
+  }
+
+  if not best_error.is_finite() { fail Refusal.out_of_range }
+  fail Refusal.tolerance_too_fine(best_error)
+}
+
+// The center's temperature over time, by the terms that have been added so far. A gap is a distance
+// from the air temperature, so it's positive whether the fruit cools or warms.
+type Curve {
+  series: Series,
+  biot: F64,
+  fourier_per_second: Interval,
+  start_gap: Interval,
+  target_gap: Interval,
+}
+
+// Each input is widened to contain the decimal that was typed.
+fn Curve.new(problem: Problem) -> Curve {
+  radius = around(problem.radius)
+  biot = around(problem.transfer_coefficient).times(radius).over(around(problem.conductivity))
+  if not (biot.low > 0.0 and biot.high.is_finite()) { fail Refusal.out_of_range }
+  Curve {
+    series: Series.new(biot),
+    biot: biot.low,
+    fourier_per_second: around(problem.diffusivity).over(radius).over(radius),
+    start_gap: gap(problem.start, problem.air),
+    target_gap: gap(problem.target, problem.air),
+  }
+}
+
+fn gap(temperature: F64, air: F64) -> Interval {
+  around(max(temperature, air)).minus(around(min(temperature, air)))
+}
+
+fn Curve.fourier_at(self, seconds: F64) -> Interval { @fourier_per_second.times(around(seconds)) }
+
+fn Curve.gap_at(self, seconds: F64) -> Interval {
+  @start_gap.times(@series.sum_at(@fourier_at(seconds)))
+}
+
+// The sum is never below the whole series, and the true gap only shrinks. So if this is true, the
+// center has reached the target, at this time and at any later one.
+fn Curve.has_surely_reached(self, seconds: F64) -> Bool { @gap_at(seconds).high <= @target_gap.low }
+
+fn Curve.seconds_to_target(self) -> F64? {
+  if not @has_surely_reached(longest_seconds) { return none }
+  search.boundary(0.0, longest_seconds, seconds => @has_surely_reached(seconds)).after
+}
+
+fn Curve.estimate_at(self, seconds: F64) -> Estimate {
+  omitted = @start_gap.times(@series.omitted_at(@fourier_at(seconds)))
+  miss = @gap_at(seconds).minus(@target_gap).plus(omitted)
+  Estimate {
+    seconds,
+    biot: @biot,
+    term_count: @series.term_count(),
+    omitted_error: figures.above(omitted.magnitude(), error_figures),
+    total_error: figures.above(miss.magnitude(), error_figures),
+  }
+}
