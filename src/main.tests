@@ -1,0 +1,92 @@
+// These tests run the real main on a simulated machine.
+import server/scenarios { CommandResult, run_command }
+
+// A later option overrides an earlier one, so each case gives just what differs.
+const melon = "--radius 0.08 --conductivity 0.6 --diffusivity 1.4e-7 --transfer-coefficient 25 "
+  + "--start 30 --air 2 --target 7"
+
+fn expect_answer(options: Str, lines: Str) {
+  scenarios.run(main, autostart: false, () => {
+    expect run_command("{melon} {options}") == CommandResult { stdout: "{lines}\n" }
+  })
+}
+
+fn expect_refusal(options: Str, code: u8, message: Str) {
+  scenarios.run(main, autostart: false, () => {
+    expect run_command("{melon} {options}")
+      == CommandResult { exit_code: code, stderr: "cooltime: {message}\n" }
+  })
+}
+
+test "a melon" with scenarios {
+  expect_answer(
+    "",
+    """
+      Time for the center to reach 7 °C: 18419.2 s (about 5 h 7 min)
+      Biot number: 3.333
+      Series terms used: 1
+      Error from the terms left out: at most 0.00074 °C
+      Error including rounding: at most 0.00075 °C (tolerance 0.01 °C)
+      """,
+  )
+}
+
+test "an early target, with a fine tolerance" with scenarios {
+  expect_answer(
+    "--target 29.9 --tolerance 1e-9",
+    """
+      Time for the center to reach 29.9 °C: 1956.135207 s (about 33 min)
+      Biot number: 3.333
+      Series terms used: 7
+      Error from the terms left out: at most 3.1e-10 °C
+      Error including rounding: at most 4.1e-10 °C (tolerance 1e-9 °C)
+      """,
+  )
+}
+
+test "the starting temperature, below zero" with scenarios {
+  expect_answer(
+    "--start -1.5 --target -1.5",
+    """
+      Time for the center to reach -1.5 °C: 0 s
+      Biot number: 3.333
+      Series terms used: 0
+      Error from the terms left out: at most 0 °C
+      Error including rounding: at most 0 °C (tolerance 0.01 °C)
+      """,
+  )
+}
+
+table Refused   | options: Str           | code: u8 | message: Str {
+  air           | "--target 2"           | 2
+    | "the target, 2 °C, is the air temperature, which the center approaches but never reaches"
+  below_air     | "--target -1"          | 2
+    | "the target, -1 °C, is outside the range from 30 °C to 2 °C: the center never passes the air temperature"
+  above_start   | "--target 31"          | 2
+    | "the target, 31 °C, is outside the range from 30 °C to 2 °C: the center only moves toward the air temperature"
+  starts_at_air | "--start 2 --target 2" | 2
+    | "the fruit starts at the air temperature, 2 °C, so it neither cools nor warms"
+  too_fine      | "--tolerance 1e-20"    | 1
+    | "can't meet a tolerance of 1e-20 °C: more terms no longer help, and rounding keeps the error bound at 1.5e-13 °C"
+  too_large     | "--radius 1e200"       | 1
+    | "can't bound the error: these numbers are too large, too small or too close together to compute with"
+  too_cold      | "--air -274"           | 2        | "--air: can't be below absolute zero, -273.15 °C (see --help)"
+}
+
+test "each refusal has its reason and its exit code, and prints no time" with scenarios {
+  refused = each(Refused.all)
+  expect_refusal(refused.options, refused.code, refused.message)
+}
+
+test "sizes, properties and the tolerance have to be positive" with scenarios {
+  name = each("radius", "conductivity", "diffusivity", "transfer-coefficient", "tolerance")
+  expect_refusal("--{name} {each("0", "-1")}", 2, "--{name}: has to be above 0 (see --help)")
+}
+
+test "a value has to be a finite number" with scenarios {
+  expect_refusal(
+    "--target {each("nan", "inf", "1e999", "cold")}",
+    2,
+    "--target has to be a number, such as 0.5 or 1e-8 (see --help)",
+  )
+}
