@@ -1,0 +1,35 @@
+#!/usr/bin/env python3
+"""Gives the built program, $PROGRAM, numbers from the ends of the floats' range.
+
+Each run has to end promptly, with a finite answer or one line that says why there's none.
+"""
+import os
+import random
+import re
+import subprocess
+
+POSITIVE = ["5e-324", "1e-310", "1e-160", "1e-20", "1e20", "1e160", "1.7976931348623157e308"]
+POSITIVE += ["1"] * len(POSITIVE)
+CELSIUS = ["-273.15", "-5e-324", "0", "5e-324", "1e-320", "1e-300", "1", "1.0000000000000002"]
+CELSIUS += ["30", "1e300", "1.7976931348623157e308"]
+NAMES = ["radius", "conductivity", "diffusivity", "transfer-coefficient", "tolerance"]
+
+rng = random.Random(1)
+codes = set()
+for _ in range(1000):
+    # The target is always in range, so none of these may be rejected.
+    air, target, start = sorted(rng.sample(CELSIUS, 3), key=float, reverse=rng.random() < 0.5)
+    options = [f"--{name}={rng.choice(POSITIVE)}" for name in NAMES]
+    options += [f"--start={start}", f"--air={air}", f"--target={target}"]
+    result = subprocess.run(
+        [os.environ["PROGRAM"], *options], capture_output=True, encoding="utf-8", timeout=10
+    )
+    if result.returncode == 0:
+        assert result.stdout.startswith("Time for") and not result.stderr, result
+    else:
+        assert result.returncode == 1 and not result.stdout, result
+        assert re.fullmatch(r"cooltime: can't .*\n", result.stderr), result
+    assert not re.search("NaN|Infinity", result.stdout + result.stderr), result
+    codes.add(result.returncode)
+
+assert codes == {0, 1}

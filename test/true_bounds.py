@@ -1,0 +1,121 @@
+#!/usr/bin/env python3
+"""Checks what the built program, $PROGRAM, prints against the textbook series in 70 digits.
+
+The model shares no formula with the program but the series itself, and compares with no slack.
+An argument sets the number of random cases.
+"""
+import itertools
+import os
+import random
+import re
+import subprocess
+import sys
+from decimal import Decimal, getcontext
+
+getcontext().prec = 70
+PI = Decimal("3.141592653589793238462643383279502884197169399375105820974944592307816")
+ANSWER = re.compile(
+    r"Time for .*: (\S+) s.*\nBiot number: (\S+)\nSeries terms used: (\d+)\n"
+    r"Error from .*: at most (\S+) °C\nError including .*: at most (\S+) °C .*\n"
+)
+MELON = {
+    "radius": "0.08", "conductivity": "0.6", "diffusivity": "1.4e-7", "transfer-coefficient": "25",
+    "start": "30", "air": "2", "target": "7", "tolerance": "0.01",
+}
+
+
+def sin(x):
+    x %= 2 * PI
+    term = total = x
+    for n in itertools.count(2, 2):
+        term *= -x * x / (n * (n + 1))
+        if total + term == total:
+            return total
+        total += term
+
+
+def cos(x):
+    return sin(x + PI / 2)
+
+
+def eigenvalue(biot, n):
+    low, high = (n - 1) * PI, n * PI
+    for _ in range(160):
+        x = (low + high) / 2
+        low, high = (x, high) if 1 - x * cos(x) / sin(x) < biot else (low, x)
+    return x
+
+
+def series_terms(biot, fourier, at_least):
+    """The terms for the center, until they no longer matter."""
+    terms = []
+    while len(terms) < at_least or abs(terms[-1]) > abs(terms[0]) * Decimal("1e-35"):
+        x = eigenvalue(biot, len(terms) + 1)
+        terms.append(4 * (sin(x) - x * cos(x)) / (2 * x - sin(2 * x)) * (-x * x * fourier).exp())
+    return terms
+
+
+def run(case):
+    options = [f"--{name}={value}" for name, value in case.items()]
+    return subprocess.run(
+        [os.environ["PROGRAM"], *options], capture_output=True, encoding="utf-8", timeout=30
+    )
+
+
+def check_answer(case):
+    result = run(case)
+    match = ANSWER.fullmatch(result.stdout)
+    assert result.returncode == 0 and match, (case, result)
+    seconds, shown_biot, count, omitted_bound, total_bound = map(Decimal, match.groups())
+    given = {name: Decimal(value) for name, value in case.items()}
+    biot = given["transfer-coefficient"] * given["radius"] / given["conductivity"]
+    fourier = given["diffusivity"] * seconds / given["radius"] ** 2
+    terms = series_terms(biot, fourier, at_least=int(count) + 2)
+    start_gap = abs(given["start"] - given["air"])
+    past_target = abs(given["target"] - given["air"]) - start_gap * sum(terms)
+
+    context = (case, result.stdout)
+    assert abs(shown_biot / biot - 1) <= Decimal("0.0005"), context
+    assert start_gap * abs(sum(terms[int(count):])) <= omitted_bound, context
+    assert 0 <= past_target <= total_bound <= given["tolerance"], context
+
+
+def check_finest_answer(case):
+    """Asks for too much, and then for what's offered. Rounding is most of that bound."""
+    result = run({**case, "tolerance": "1e-30"})
+    offer = re.fullmatch(r"cooltime: can't meet .* bound at (\S+) °C\n", result.stderr)
+    assert result.returncode == 1 and not result.stdout and offer, (case, result)
+    assert Decimal(offer[1]) < Decimal("1e-10"), (case, result)
+    check_answer({**case, "tolerance": offer[1]})
+
+
+def random_case(rng):
+    def power(low, high):
+        return f"{10 ** rng.uniform(low, high):.3g}"
+
+    start, air = (Decimal(tenths) / 10 for tenths in rng.sample(range(-400, 1000), 2))
+    part = Decimal(rng.choice([power(-10, -0.1), power(-1, -0.1)]))
+    return {
+        "radius": power(-3, 0), "conductivity": power(-1, 1), "diffusivity": power(-8, -5),
+        "transfer-coefficient": power(-2, 5), "start": start, "air": air,
+        "target": air + (start - air) * rng.choice([part, 1 - part]), "tolerance": power(-10, 1),
+    }
+
+
+def main():
+    cases = [
+        MELON,
+        {**MELON, "transfer-coefficient": "7.5"},  # A Biot number of 1.
+        {**MELON, "transfer-coefficient": "1e-12"},
+        {**MELON, "transfer-coefficient": "1e300"},
+        {**MELON, "target": "29.99999999999999", "tolerance": "100"},
+        {**MELON, "target": "2.00000000000001"},
+    ]
+    rng = random.Random(1)
+    cases += [random_case(rng) for _ in range(int(sys.argv[1]) if sys.argv[1:] else 60)]
+    for case in cases:
+        check_answer(case)
+        check_finest_answer(case)
+
+
+main()
