@@ -24,6 +24,16 @@ pub type Refusal =
   | out_of_range  // The working overflows or underflows.
 
 pub fn estimate(problem: Problem, tolerance: Positive) -> Estimate {
+  claim never panics except [interval.between]
+  claim terminates
+  claim if succeeds { result.total_error <= tolerance }
+  claim if fails Refusal.tolerance_too_fine(offered) { offered > tolerance }
+
+  // A target is rejected exactly when it's out of range or is the air temperature.
+  claim (fails Refusal.unreachable(_))
+    == not (problem.air < problem.target <= problem.start
+      or problem.start <= problem.target < problem.air)
+
   if problem.rejection() is some(reason) { fail Refusal.unreachable(reason) }
   var curve = Curve.new(problem)
   if problem.target == problem.start {
@@ -39,6 +49,8 @@ pub fn estimate(problem: Problem, tolerance: Positive) -> Estimate {
 
   var best_error = F64.infinity(), previous_seconds = F64.infinity()
   loop {
+    decreases previous_seconds.ordered_bits()
+
     seconds = curve.seconds_to_target() else break
     for count in min_time_figures..=figures.max_count {
       candidate = curve.estimate_at(figures.above(seconds, count))

@@ -10,8 +10,7 @@ fn next_down(x: F64) -> F64 { x.nextafter(-F64.infinity()) }
 pub fn exactly(x: F64) -> Interval { Interval { low: x, high: x } }
 
 pub fn between(low: F64, high: F64) -> Interval {
-  require low <= high
-
+  if not (low <= high) { panic("an interval's ends are out of order") }
   Interval { low, high }
 }
 
