@@ -17,3 +17,17 @@
 4. A target outside the range from the starting to the air temperature, or equal to the air
    temperature, is rejected with a reason. No other target is rejected as unreachable.
 5. Whatever numbers I type, I get an answer or a reason, and never a hang, a crash or a NaN.
+
+## Other rules
+- A target equal to the starting temperature takes 0 s, with no terms and no error.
+- The radius, conductivity, diffusivity, transfer coefficient and tolerance have to be above 0, and
+  no temperature may be below -273.15 °C. Numbers are read as 64-bit floats, so two temperatures
+  that agree to about 16 figures count as equal.
+- There's no limit on the count of terms. The program gives up when more of them no longer shorten
+  the time, and reports the finest bound that it reached, which it accepts as a tolerance.
+- If the working overflows or underflows, or the target is within rounding of the air temperature,
+  the program says that it can't bound the error, and exits with 1.
+- The time is rounded up to 6 figures, or to more if the tolerance needs them. The bounds are
+  rounded up to 2 figures. Hours and minutes are rounded up too, and are shown for times from just
+  over a minute to a billion minutes. The bounds are for the time in seconds.
+- If an option is given twice, the last value counts.
