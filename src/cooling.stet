@@ -33,6 +33,7 @@ pub fn estimate(problem: Problem, tolerance: Positive) -> Estimate {
   claim (fails Refusal.unreachable(_))
     == not (problem.air < problem.target <= problem.start
       or problem.start <= problem.target < problem.air)
+  claim if fails Refusal.unreachable(given) { problem.rejection() == given }
 
   if problem.rejection() is some(reason) { fail Refusal.unreachable(reason) }
   var curve = Curve.new(problem)
