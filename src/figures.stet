@@ -11,8 +11,12 @@ pub fn above(x: F64, count: Count) -> F64 {
   shortened(next_up(x), count, (digits, unit) => digits.ceil_div(unit))
 }
 
+// A number that would round up to infinity keeps all its figures.
 pub fn nearest(x: F64, count: Count) -> F64 {
-  shortened(x, count, (digits, unit) => (digits + unit / 2).floor_div(unit))
+  claim if x.is_finite() { result.is_finite() }
+
+  rounded = shortened(x, count, (digits, unit) => (digits + unit / 2).floor_div(unit))
+  if rounded.is_finite() { rounded } else { x }
 }
 
 fn shortened(x: F64, count: Count, divide: fn(Int, Int) -> Int) -> F64 {
@@ -27,6 +31,7 @@ expect above(0.25, 2) == 0.26
 expect above(F64.infinity(), 2) == F64.infinity()
 expect nearest(3.33349, 4) == 3.333
 expect nearest(0.9999999999999998, 4) == 1.0
+expect nearest(1.7976e308, 4) == 1.7976e308
 
 test "above is above, and close" (bits: u64, count: Count) {
   x = F64.from_bits(bits).abs()

@@ -57,6 +57,19 @@ test "the starting temperature, below zero" with scenarios {
   )
 }
 
+test "a Biot number next to the largest float prints as a number" with scenarios {
+  expect_answer(
+    "--radius 1 --conductivity 1 --diffusivity 1 --transfer-coefficient 1.7976e308",
+    """
+      Time for the center to reach 7 °C: 0.244784 s
+      Biot number: 1.7975999999999989e+308
+      Series terms used: 1
+      Error from the terms left out: at most 0.0036 °C
+      Error including rounding: at most 0.0036 °C (tolerance 0.01 °C)
+      """,
+  )
+}
+
 table Refused   | options: Str           | code: u8 | message: Str {
   air           | "--target 2"           | 2
     | "the target, 2 °C, is the air temperature, which the center approaches but never reaches"
