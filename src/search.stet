@@ -8,20 +8,24 @@ pub data Boundary { before: F64, after: F64 }
 pub fn boundary(low: F64, high: F64, is_past: fn(F64) -> Bool) -> Boundary {
   require low < high
 
+  claim never panics
+  claim terminates
+  claim low <= result.before <= result.after <= high
+  claim result.after.ordered_bits() == result.before.ordered_bits() + 1
+
+  // These hold even if is_past turns more than once, as rounding can make it do.
+  claim result.before == low or not is_past(result.before)
+  claim result.after == high or is_past(result.after)
+
   var before = low.ordered_bits(), after = high.ordered_bits()
   while after - before > 1 {
+    invariant low.ordered_bits() <= before < after <= high.ordered_bits()
+    invariant before == low.ordered_bits() or not is_past(F64.from_ordered_bits(before))
+    invariant after == high.ordered_bits() or is_past(F64.from_ordered_bits(after))
+
     middle = before + (after - before) / 2
     if is_past(F64.from_ordered_bits(middle)) { after = middle } else { before = middle }
   }
 
   Boundary { before: F64.from_ordered_bits(before), after: F64.from_ordered_bits(after) }
 }
-
-test "finds a boundary exactly, at any scale" {
-  root = each(1e-300, 0.3, 7e250)
-  expect boundary(0.0, 1e300, x => x >= root)
-    == Boundary { before: root.nextafter(0.0), after: root }
-}
-
-expect boundary(1.0, 2.0, _ => true).before == 1.0
-expect boundary(1.0, 2.0, _ => false).after == 2.0
