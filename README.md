@@ -39,8 +39,7 @@ last line also covers the rounding of the inputs, the eigenvalues, the sum and t
 
 ## How it's checked
 - **Proved:** A target is rejected exactly when it's outside the range or is the air temperature,
-  and the reason that's chosen is true. The calculation always ends, and can't crash, except at one
-  run-time check that an interval's ends are in order.
+  and the reason that's chosen is true. The calculation always ends, and can't crash.
 - **Checked on every run:** A time is only given if its error bound is within the tolerance. It's
   proved that no path skips this, and that a tolerance that's refused as too fine is below the bound
   that's reported.

@@ -24,7 +24,7 @@ pub type Refusal =
   | out_of_range  // The working overflows or underflows.
 
 pub fn estimate(problem: Problem, tolerance: Positive) -> Estimate {
-  claim never panics except [interval.between]
+  claim never panics
   claim terminates
   claim if succeeds { result.total_error <= tolerance }
   claim if fails Refusal.tolerance_too_fine(offered) { offered > tolerance }

@@ -3,14 +3,18 @@
 
 // The real numbers from low to high. An infinite end means that nothing is known on that side.
 pub type Interval { pub readonly low: F64, pub readonly high: F64 }
+  claim @low <= @high  // So neither is a NaN.
 
 pub fn next_up(x: F64) -> F64 { x.nextafter(F64.infinity()) }
 fn next_down(x: F64) -> F64 { x.nextafter(-F64.infinity()) }
 
-pub fn exactly(x: F64) -> Interval { Interval { low: x, high: x } }
+pub fn exactly(x: F64) -> Interval {
+  if x.is_nan() { unknown() } else { between(x, x) }
+}
 
 pub fn between(low: F64, high: F64) -> Interval {
-  if not (low <= high) { panic("an interval's ends are out of order") }
+  proved require low <= high
+
   Interval { low, high }
 }
 

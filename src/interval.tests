@@ -60,5 +60,7 @@ test "overflow and underflow lose precision, but not the answer" {
   expect exactly(0.0).times(unknown()) == unknown()
 }
 
+expect exactly(F64.nan()) == unknown()
+expect around(F64.nan()) == unknown()
 expect between(-3.0, 2.0).magnitude() == 3.0
 expect between(-2.0, 3.0).magnitude() == 3.0

@@ -65,7 +65,7 @@ fn term(biot: Interval, index: Int) -> Term {
 fn find_eigenvalue(biot: Interval, index: Int) -> Interval {
   above_pi = next_up(pi)  // The float pi is below π, so every angle that's tried is too.
   low = search.boundary(0.0, above_pi, angle => biot_for(index, angle).high >= biot.low).before
-  high = search.boundary(0.0, above_pi, angle => biot_for(index, angle).low > biot.high).after
+  high = search.boundary(low, above_pi, angle => biot_for(index, angle).low > biot.high).after
   times_pi(index).plus(between(low, high))
 }
 
