@@ -140,4 +140,9 @@ pub fn Interval.sqrt(self) -> Interval {
 
 // F64.exp is off by less than one unit in the last place. Just below a power of two, that unit is
 // two floats wide, so this takes two steps.
-pub fn Interval.exp(self) -> Interval { widened(next_down(@low.exp()), next_up(@high.exp())) }
+pub fn Interval.exp(self) -> Interval {
+  claim result.surrounds(@low.exp().nextafter(-F64.infinity()))
+  claim result.surrounds(@high.exp().nextafter(F64.infinity()))
+
+  widened(next_down(@low.exp()), next_up(@high.exp()))
+}

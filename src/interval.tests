@@ -1,4 +1,5 @@
 import math
+import ./precise
 
 // Two of these can be multiplied or divided without overflow or underflow, which would keep
 // math.exact_dot from telling which side of the exact answer an end is on.
@@ -51,6 +52,35 @@ test "exp contains e, and is narrow" {
   e = exactly(1.0).exp()
   expect e.low < 2.718281828459045 < e.high
   expect e.high - e.low < 2e-15
+}
+
+test "exp contains the exact power at each end" (a: i32, b: i32) {
+  // These are from -40 to 40.
+  exponents = between(F64(min(a, b)) / 5.4e7, F64(max(a, b)) / 5.4e7)
+  for x in [exponents.low, exponents.high] { expect precise.of(x).exp().is_in(exponents.exp()) }
+}
+
+// F64.exp is better than it promises to be, so no comparison with exact powers shows this margin.
+test "exp allows for a whole unit in the last place, on both sides of a power of two" {
+  at_one = exactly(0.0).exp()
+  expect at_one.low <= 1.0 - F64.epsilon()
+
+  just_below_one = 1.0 - F64.epsilon() / 2.0
+  x = just_below_one - 1.0
+  expect x.exp() == just_below_one
+  expect exactly(x).exp().high >= 1.0 + F64.epsilon()
+}
+
+test "arithmetic contains the exact answer, through overflow and underflow" (a: u64, b: u64) {
+  x = F64.from_bits(a)
+  y = F64.from_bits(b)
+  if not (x.is_finite() and y.is_finite()) { return }
+  expect precise.of(x).plus(precise.of(y)).is_in(exactly(x).plus(exactly(y)))
+  expect precise.of(x).minus(precise.of(y)).is_in(exactly(x).minus(exactly(y)))
+  expect precise.of(x).times(precise.of(y)).is_in(exactly(x).times(exactly(y)))
+  if y != 0.0 {
+    expect precise.of(x).over(precise.of(y)).is_in(exactly(x).over(exactly(y)))
+  }
 }
 
 test "overflow and underflow lose precision, but not the answer" {
