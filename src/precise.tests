@@ -55,6 +55,18 @@ pub fn Fraction.exp(self) -> Fraction {
   sum
 }
 
+pub fn Fraction.one_minus_x_cot_x(self) -> Fraction {
+  square = @times(self)
+  var cos = whole(1), sin_over_x = whole(1)
+  for half in reverse 1..=highest_power / 2 {
+    n = 2 * half
+    cos = whole(1).minus(square.over(whole(n * (n - 1))).times(cos))
+    sin_over_x = whole(1).minus(square.over(whole(n * (n + 1))).times(sin_over_x))
+  }
+
+  whole(1).minus(cos.over(sin_over_x))
+}
+
 expect of(0.1).top.divide_to_float(of(0.1).bottom) == 0.1
 expect not of(0.1).is_at_most(scaled(1, 10, -1))
 expect scaled(2718281828459045235, 10, -18).is_at_most(whole(1).exp())

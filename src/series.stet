@@ -81,14 +81,16 @@ fn biot_for(index: Int, angle: F64) -> Interval {
   first_part.minus(times_pi(index).times(cotangent))
 }
 
+// The levels past the nth come to less than 1 if π² / (2n + 3 - 1) does, which is from n = 4 on.
+// Sixteen leave a tail that's far below rounding, so it takes fewer for a test to see it.
+type Levels = Int where 4 <= it <= 16
+
 // Lambert's continued fraction x² / (3 - x² / (5 - x² / (7 - ...))), for 0 < x < π. Unlike the
 // plain formula, it keeps its precision for the small x that a small Biot number gives.
-fn one_minus_x_cot_x(x: F64) -> Interval {
+fn one_minus_x_cot_x(x: F64, levels: Levels = 16) -> Interval {
   square = exactly(x).squared()
-
-  // The levels past the 16th come to less than 1, since π² / (35 - 1) does.
   var fraction = between(0.0, 1.0)
-  for level in reverse 1..=16 {
+  for level in reverse 1..=levels {
     fraction = square.over(exactly(F64(2 * level + 1)).minus(fraction))
   }
 

@@ -1,3 +1,5 @@
+import ./precise
+
 fn Interval.is_near(self, x: F64, tolerance: F64) -> Bool {
   @low.is_near(x, tolerance) and @high.is_near(x, tolerance)
 }
@@ -45,6 +47,12 @@ test "the extremes of the Biot number keep their precision" {
   fixed_surface = term(exactly(1e300), 2)
   expect fixed_surface.eigenvalue.is_near(3.0 * pi, 1e-13)
   expect fixed_surface.coefficient.is_near(2.0, 1e-13)
+}
+
+test "the continued fraction contains the exact value, wherever it's cut off" {
+  x = each(1e-9, 0.1, 1.0, pi / 2.0, 2.5, 3.1, pi)
+  exact = precise.of(x).one_minus_x_cot_x()
+  for levels in 4..=16 { expect exact.is_in(one_minus_x_cot_x(x, levels)) }
 }
 
 // For a Biot number of 1, the method of images gives the answer with no eigenvalues.
