@@ -46,6 +46,13 @@ pub fn Fraction.is_in(self, interval: Interval) -> Bool {
     and (interval.high == F64.infinity() or @is_at_most(of(interval.high)))
 }
 
+// This is short of π by less than 1e-50.
+pub fn pi() -> Fraction {
+  top = Integer.parse_decimal("314159265358979323846264338327950288419716939937510")
+    else panic("these are digits")
+  Fraction { top, bottom: Integer.from_int(10).pow(50) }
+}
+
 // Taylor series stop here, which leaves out less than 1e-50 for arguments from -40 to 40.
 const highest_power = 200
 

@@ -60,13 +60,24 @@ fn term(biot: Interval, index: Int) -> Term {
   Term { eigenvalue, coefficient: coefficient(biot, eigenvalue) }
 }
 
-// Writes λ as index π + angle. The Biot number rises with the angle from 0 to π, so the root is
-// between an angle where it's surely too low and one where it's surely too high.
+// Writes λ as index π + angle.
 fn find_eigenvalue(biot: Interval, index: Int) -> Interval {
-  above_pi = next_up(pi)  // The float pi is below π, so every angle that's tried is too.
+  times_pi(index).plus(find_angle(biot, index))
+}
+
+// The float pi is below π, and this is the next one. So every angle that's tried is below π too.
+const above_pi = next_up(pi)
+
+// The Biot number rises with the angle from 0 to π, so the root is between an angle where it's
+// surely too low and one where it's surely too high.
+fn find_angle(biot: Interval, index: Int) -> Interval {
+  claim result.low == 0.0 or biot_for(index, result.low).high < biot.low
+  claim result.high == above_pi or biot_for(index, result.high).low > biot.high
+  claim 0.0 <= result.low and result.high <= above_pi
+
   low = search.boundary(0.0, above_pi, angle => biot_for(index, angle).high >= biot.low).before
   high = search.boundary(low, above_pi, angle => biot_for(index, angle).low > biot.high).after
-  times_pi(index).plus(between(low, high))
+  between(low, high)
 }
 
 fn times_pi(n: Int) -> Interval { around(pi).times(exactly(F64(n))) }

@@ -55,6 +55,27 @@ test "the continued fraction contains the exact value, wherever it's cut off" {
   for levels in 4..=16 { expect exact.is_in(one_minus_x_cot_x(x, levels)) }
 }
 
+test "multiples of π are contained" {
+  for n in 0..100 {
+    expect precise.pi().times(precise.whole(n)).is_in(times_pi(n))
+  }
+}
+
+test "each eigenvalue's ends are on either side of the exact root" (step: BiotStep, width: u8) {
+  narrow = biot_of(step)
+  biot = between(narrow.low, narrow.low * (1.0 + F64(width) * 1e-15))
+  for index in [0, 1, 2, 11] {
+    found = find_eigenvalue(biot, index)
+    expect precise.of(found.low).one_minus_x_cot_x().is_at_most(precise.of(biot.low))
+    expect precise.of(biot.high).is_at_most(precise.of(found.high).one_minus_x_cot_x())
+  }
+}
+
+test "an angle that no float can tell from 0 or π is still contained" {
+  expect find_angle(exactly(5e-324), 0).low == 0.0
+  expect precise.pi().is_in(find_angle(exactly(1e300), each(0, 1, 11)))
+}
+
 // For a Biot number of 1, the method of images gives the answer with no eigenvalues.
 fn remaining_by_images(fourier: F64) -> F64 {
   var remaining = 1.0, sign = -1.0
