@@ -14,6 +14,8 @@ pub fn of(x: F64) -> Fraction {
   scaled(digits, 2, exponent - 53)
 }
 
+pub fn decimal(digits: Int, exponent: Int) -> Fraction { scaled(digits, 10, exponent) }
+
 fn scaled(digits: Int, base: Int, exponent: Int) -> Fraction {
   Fraction {
     top: Integer.from_int(base).pow(max(exponent, 0)).mul_int(digits),
@@ -75,6 +77,6 @@ pub fn Fraction.one_minus_x_cot_x(self) -> Fraction {
 }
 
 expect of(0.1).top.divide_to_float(of(0.1).bottom) == 0.1
-expect not of(0.1).is_at_most(scaled(1, 10, -1))
-expect scaled(2718281828459045235, 10, -18).is_at_most(whole(1).exp())
-expect whole(1).exp().is_at_most(scaled(2718281828459045236, 10, -18))
+expect not of(0.1).is_at_most(decimal(1, -1))
+expect decimal(2718281828459045235, -18).is_at_most(whole(1).exp())
+expect whole(1).exp().is_at_most(decimal(2718281828459045236, -18))
