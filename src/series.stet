@@ -23,9 +23,27 @@ fn Term.size_at(self, fourier: Interval) -> Interval {
   @coefficient.times(@eigenvalue.squared().times(fourier).negated().exp())
 }
 
+// For claims: a(index + 1), which depends on no Series.
+pub spec fn term_size(biot: Interval, fourier: Interval, index: Size) -> Interval {
+  Term { eigenvalue, coefficient } = term(biot, index)
+  coefficient.times(eigenvalue.squared().times(fourier).negated().exp())
+}
+
+// For claims: the terms whose indexes are in from..count, with their signs.
+pub spec fn partial_sum(biot: Interval, fourier: Interval, from: Size, count: Size) -> Interval {
+  decreases count - from
+
+  if from >= count { return exactly(0.0) }
+  later = partial_sum(biot, fourier, from + 1, count)
+  size = term_size(biot, fourier, from)
+  later.plus(if from % 2 == 0 { size } else { size.negated() })
+}
+
 // The first terms of the series. The last one held is the first one left out of the sum. The count
 // that's summed is always odd, so the sum is never below the whole series.
-pub type Series { biot: Interval, terms: List<Term> } where terms.size >= 2, terms.size % 2 == 0
+pub type Series { pub readonly biot: Interval, terms: List<Term> }
+  where terms.size >= 2, terms.size % 2 == 0
+  claim every index, held in @terms { identical(held, term(@biot, index)) }
 
 pub fn Series.new(biot: Interval) -> Series {
   Series { biot, terms: [term(biot, 0), term(biot, 1)] }
@@ -35,13 +53,21 @@ pub fn Series.add_two_terms(edit self) {
   @terms += [term(@biot, @terms.size), term(@biot, @terms.size + 1)]
 }
 
-pub fn Series.term_count(self) -> Int { @terms.size - 1 }
+pub fn Series.term_count(self) -> Int {
+  claim result % 2 == 1
+
+  @terms.size - 1
+}
 
 pub fn Series.sum_at(self, fourier: Interval) -> Interval {
+  claim identical(result, partial_sum(@biot, fourier, 0, @term_count()))
+
   var sum = exactly(0.0)
 
   // Adding the smallest terms first loses the least to rounding.
   for index in reverse 0..@term_count() {
+    invariant identical(sum, partial_sum(@biot, fourier, index, @term_count()))
+
     size = @terms[index].size_at(fourier)
     sum = if index % 2 == 0 { sum.plus(size) } else { sum.minus(size) }
   }
@@ -51,6 +77,8 @@ pub fn Series.sum_at(self, fourier: Interval) -> Interval {
 
 // Contains the sum of all the terms that sum_at leaves out.
 pub fn Series.omitted_at(self, fourier: Interval) -> Interval {
+  claim result.low == -term_size(@biot, fourier, @term_count()).magnitude() and result.high == 0.0
+
   between(-@terms[@term_count()].size_at(fourier).magnitude(), 0.0)
 }
 
