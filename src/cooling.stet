@@ -4,6 +4,7 @@ import ./interval { Interval, around }
 import ./problem { Positive, Problem, Rejection }
 import ./search
 import ./series { Series }
+import ./sphere
 
 const min_time_figures = 6
 const error_figures = 2
@@ -13,7 +14,7 @@ const longest_seconds = 1e308  // The last power of ten that an F64 holds.
 pub data Estimate {
   seconds: F64,
   biot: F64,
-  term_count: Int,
+  term_count: Size,
   omitted_error: F64,  // What the terms left out could add to the center's temperature.
   total_error: F64,    // How far the center could be from the target, with all rounding counted.
 }
@@ -28,6 +29,29 @@ pub fn estimate(problem: Problem, tolerance: Positive) -> Estimate {
   claim terminates
   claim if succeeds { result.total_error <= tolerance }
   claim if fails Refusal.tolerance_too_fine(offered) { offered > tolerance }
+
+  // The bounds are the ones for the time and the count of terms that are returned.
+  claim if succeeds and problem.target != problem.start {
+    result.term_count % 2 == 1
+      and sphere.omitted_gap(problem, result.seconds, result.term_count).magnitude()
+        <= result.omitted_error
+      and sphere.miss(problem, result.seconds, result.term_count).magnitude() <= result.total_error
+  }
+
+  // The center has reached the target before the time that's returned.
+  claim if succeeds and problem.target != problem.start {
+    any earlier: F64 {
+      0.0 <= earlier < result.seconds
+        and sphere.has_reached_target(problem, earlier, result.term_count)
+    }
+  }
+
+  claim if succeeds and problem.target == problem.start {
+    result.seconds == 0.0
+      and result.term_count == 0
+      and result.omitted_error == 0.0
+      and result.total_error == 0.0
+  }
 
   // A target is rejected exactly when it's out of range or is the air temperature.
   claim (fails Refusal.unreachable(_))
@@ -50,6 +74,7 @@ pub fn estimate(problem: Problem, tolerance: Positive) -> Estimate {
 
   var best_error = F64.infinity(), previous_seconds = F64.infinity()
   loop {
+    invariant curve.is_for(problem)
     decreases previous_seconds.ordered_bits()
 
     seconds = curve.seconds_to_target() else break
@@ -79,8 +104,19 @@ type Curve {
   target_gap: Interval,
 }
 
+spec fn Curve.is_for(self, problem: Problem) -> Bool {
+  identical(@series.biot, sphere.biot(problem))
+    and identical(@start_gap, sphere.gap(problem, problem.start))
+    and identical(@target_gap, sphere.gap(problem, problem.target))
+    and every seconds: F64 {
+      identical(@fourier_at(seconds), sphere.fourier(problem, seconds))
+    }
+}
+
 // Each input is widened to contain the decimal that was typed.
 fn Curve.new(problem: Problem) -> Curve {
+  claim if succeeds { result.is_for(problem) }
+
   radius = around(problem.radius)
   biot = around(problem.transfer_coefficient).times(radius).over(around(problem.conductivity))
   if not (biot.low > 0.0 and biot.high.is_finite()) { fail Refusal.out_of_range }
@@ -108,6 +144,10 @@ fn Curve.gap_at(self, seconds: F64) -> Interval {
 fn Curve.has_surely_reached(self, seconds: F64) -> Bool { @gap_at(seconds).high <= @target_gap.low }
 
 fn Curve.seconds_to_target(self) -> F64? {
+  claim if result is some(seconds) {
+    0.0 <= seconds <= longest_seconds and @has_surely_reached(seconds)
+  }
+
   if not @has_surely_reached(longest_seconds) { return none }
   search.boundary(0.0, longest_seconds, seconds => @has_surely_reached(seconds)).after
 }

@@ -1,0 +1,46 @@
+// For claims: what the series says of a problem at a given time, worked out afresh from the
+// operator's numbers. It repeats formulas in cooling.stet on purpose, so that a slip there is
+// caught. A gap is a distance from the air temperature, in °C.
+import ./interval { Interval, around, between }
+import ./problem { Problem }
+import ./series
+
+pub spec fn biot(problem: Problem) -> Interval {
+  around(problem.transfer_coefficient)
+    .times(around(problem.radius))
+    .over(around(problem.conductivity))
+}
+
+pub spec fn fourier(problem: Problem, seconds: F64) -> Interval {
+  radius = around(problem.radius)
+  around(problem.diffusivity).over(radius).over(radius).times(around(seconds))
+}
+
+pub spec fn gap(problem: Problem, temperature: F64) -> Interval {
+  around(max(temperature, problem.air)).minus(around(min(temperature, problem.air)))
+}
+
+// The center's gap, by the first `count` terms.
+pub spec fn summed_gap(problem: Problem, seconds: F64, count: Size) -> Interval {
+  gap(problem, problem.start)
+    .times(series.partial_sum(biot(problem), fourier(problem, seconds), 0, count))
+}
+
+// What the other terms add to that. After an odd count, they come to between zero and minus the
+// size of the first of them (see series.stet).
+pub spec fn omitted_gap(problem: Problem, seconds: F64, count: Size) -> Interval {
+  first = series.term_size(biot(problem), fourier(problem, seconds), count)
+  gap(problem, problem.start).times(between(-first.magnitude(), 0.0))
+}
+
+// The center's gap less the target's.
+pub spec fn miss(problem: Problem, seconds: F64, count: Size) -> Interval {
+  summed_gap(problem, seconds, count)
+    .minus(gap(problem, problem.target))
+    .plus(omitted_gap(problem, seconds, count))
+}
+
+// An odd count of terms never understates the gap.
+pub spec fn has_reached_target(problem: Problem, seconds: F64, count: Size) -> Bool {
+  count % 2 == 1 and summed_gap(problem, seconds, count).high <= gap(problem, problem.target).low
+}
