@@ -13,7 +13,7 @@ const longest_seconds = 1e308  // The last power of ten that an F64 holds.
 // The errors are upper bounds in °C, and hold for `seconds` as it prints.
 pub data Estimate {
   seconds: F64,
-  biot: F64,
+  biot: Positive,
   term_count: Size,
   omitted_error: F64,  // What the terms left out could add to the center's temperature.
   total_error: F64,    // How far the center could be from the target, with all rounding counted.
@@ -28,7 +28,7 @@ pub fn estimate(problem: Problem, tolerance: Positive) -> Estimate {
   claim never panics
   claim terminates
   claim if succeeds { result.total_error <= tolerance }
-  claim if fails Refusal.tolerance_too_fine(offered) { offered > tolerance }
+  claim if fails Refusal.tolerance_too_fine(offered) { offered > tolerance and offered.is_finite() }
 
   // The bounds are the ones for the time and the count of terms that are returned.
   claim if succeeds and problem.target != problem.start {
@@ -46,11 +46,23 @@ pub fn estimate(problem: Problem, tolerance: Positive) -> Estimate {
     }
   }
 
+  // The starting temperature is reached at once.
   claim if succeeds and problem.target == problem.start {
     result.seconds == 0.0
       and result.term_count == 0
       and result.omitted_error == 0.0
       and result.total_error == 0.0
+  }
+
+  // Wherever in their ranges the true values are, the center is within the tolerance of the target.
+  claim if succeeds and problem.target != problem.start {
+    sphere.is_within(problem, result.seconds, result.term_count, tolerance)
+  }
+
+  // The operator is never told that a fruit that has to cool is ready at once, or given a NaN.
+  claim if succeeds { (result.seconds > 0.0) == (problem.target != problem.start) }
+  claim if succeeds {
+    result.seconds >= 0.0 and result.omitted_error >= 0.0 and result.total_error >= 0.0
   }
 
   // A target is rejected exactly when it's out of range or is the air temperature.
@@ -80,6 +92,7 @@ pub fn estimate(problem: Problem, tolerance: Positive) -> Estimate {
     seconds = curve.seconds_to_target() else break
     for count in min_time_figures..=figures.max_count {
       candidate = curve.estimate_at(figures.above(seconds, count))
+      proof sphere.small_miss_is_within(problem, candidate.seconds, candidate.term_count, tolerance)
       if candidate.total_error <= tolerance { return candidate }
       best_error = best_error.min_ignoring_nan(candidate.total_error)
     }
@@ -98,7 +111,7 @@ pub fn estimate(problem: Problem, tolerance: Positive) -> Estimate {
 // from the air temperature, so it's positive whether the fruit cools or warms.
 type Curve {
   series: Series,
-  biot: F64,
+  biot: Positive,
   fourier_per_second: Interval,
   start_gap: Interval,
   target_gap: Interval,

@@ -1,8 +1,10 @@
 // For claims: what the series says of a problem at a given time, worked out afresh from the
 // operator's numbers. It repeats formulas in cooling.stet on purpose, so that a slip there is
 // caught. A gap is a distance from the air temperature, in °C.
+part proofs/sphere
+
 import ./interval { Interval, around, between }
-import ./problem { Problem }
+import ./problem { Positive, Problem }
 import ./series
 
 pub spec fn biot(problem: Problem) -> Interval {
@@ -43,4 +45,19 @@ pub spec fn miss(problem: Problem, seconds: F64, count: Size) -> Interval {
 // An odd count of terms never understates the gap.
 pub spec fn has_reached_target(problem: Problem, seconds: F64, count: Size) -> Bool {
   count % 2 == 1 and summed_gap(problem, seconds, count).high <= gap(problem, problem.target).low
+}
+
+// This uses the values in the ranges, and not the interval arithmetic that `miss` does on them.
+pub spec fn is_within(problem: Problem, seconds: F64, count: Size, tolerance: F64) -> Bool {
+  every summed: F64 {
+    every omitted: F64 {
+      every target: F64 {
+        if summed_gap(problem, seconds, count).has(summed)
+            and omitted_gap(problem, seconds, count).has(omitted)
+            and gap(problem, problem.target).has(target) {
+          (summed - target + omitted).abs() < tolerance
+        }
+      }
+    }
+  }
 }
