@@ -13,11 +13,26 @@ pub fn answer(problem: Problem, tolerance: F64, estimate: Estimate) -> Text {
     """
 }
 
-// The minutes are rounded up, so that they're never early either.
 fn duration(seconds: F64) -> Text {
-  minutes = (seconds / 60.0).ceil().to_int(2, 1_000_000_000) else return "{seconds} s"
-  hours = if minutes >= 60 { "{minutes / 60} h " } else { "" }
-  "{seconds} s (about {hours}{minutes % 60} min)"
+  (hours, minutes) = hours_and_minutes(seconds) else return "{seconds} s"
+  shown_hours = if hours > 0 { "{hours} h " } else { "" }
+  "{seconds} s (about {shown_hours}{minutes} min)"
+}
+
+// Rounds up to a whole minute, for times from just over a minute to a billion minutes.
+fn hours_and_minutes(seconds: F64) -> (Int, Int)? {
+  claim (result is not none) == (60.0 < seconds <= 60e9)
+  claim if result is some((hours, minutes)) { hours >= 0 and 0 <= minutes < 60 }
+
+  // They're never early, and are less than a minute late.
+  claim if result is some((hours, minutes)) { seconds <= F64(3600 * hours + 60 * minutes) }
+  claim if result is some((hours, minutes)) {
+    F64(3600 * hours + 60 * minutes - 60) < seconds.ceil()
+  }
+
+  whole_seconds = try seconds.ceil().to_int(61, 60_000_000_000)
+  minutes = whole_seconds.ceil_div(60)
+  (minutes / 60, minutes % 60)
 }
 
 pub fn refusal(problem: Problem, tolerance: F64, reason: Refusal) -> Text {
@@ -42,10 +57,3 @@ fn unreachable(problem: Problem, rejection: Rejection) -> Text {
     :behind_start => "{range}: the center only moves toward the air temperature"
   }
 }
-
-expect duration(0.0) == "0 s"
-expect duration(60.0) == "60 s"
-expect duration(60.5) == "60.5 s (about 2 min)"
-expect duration(3599.0) == "3599 s (about 1 h 0 min)"
-expect duration(7260.1) == "7260.1 s (about 2 h 2 min)"
-expect duration(1e30) == "1e+30 s"
