@@ -24,6 +24,8 @@ pub fn nearest(x: F64, count: Count) -> F64 {
 }
 
 fn shortened(x: F64, count: Count, divide: fn(Int, Int) -> Int) -> F64 {
+  claim never panics
+
   (digits, exponent) = x.decimal_digits() else return x
   dropped = max("{digits.abs()}".size - count, 0)
   F64.from_decimal(divide(digits, Int(10).pow(dropped)), exponent + dropped)

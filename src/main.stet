@@ -1,4 +1,6 @@
 // The command: reads the options, and prints an estimate or the reason that there's none.
+must not panic
+
 import cli
 import io
 import system
@@ -39,6 +41,20 @@ table exit_code(refusal: Refusal) -> u8 {
 }
 
 fn main() -> u8 {
+  // An answer is only printed for an estimate that succeeded, and it's that estimate's answer.
+  claim before Console.print(text) {
+    any cooling.estimate(asked, tolerance) returned found {
+      text == report.answer(asked, tolerance, found)
+    }
+  }
+
+  // The estimate is for the options that were read.
+  claim before cooling.estimate(asked, tolerance) {
+    any cli.read<Options> returned given {
+      identical(asked, given.problem()) and tolerance == given.tolerance
+    }
+  }
+
   options = cli.read<Options>("cooltime") catch e { return cli.report(e) }
   problem = options.problem()
   estimate = cooling.estimate(problem, options.tolerance) catch refusal {
