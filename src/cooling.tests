@@ -1,4 +1,5 @@
 import math { pi }
+import ./precise { Fraction }
 import ./problem { melon }
 
 fn refusal(problem: Problem, tolerance: Positive) -> Refusal? {
@@ -66,6 +67,42 @@ test "any numbers get a sound answer or a reason" (problem: Problem, tolerance: 
   found = estimate(problem, tolerance) catch _ { return }
   expect found.seconds.is_finite() and found.seconds >= 0.0
   expect 0.0 <= found.omitted_error <= found.total_error <= tolerance
+}
+
+// A number as it's typed, and as it's read.
+data Typed { exact: Fraction, float: F64 }
+
+fn typed(digits: Int, exponent: Int) -> Typed {
+  Typed { exact: precise.decimal(digits, exponent), float: F64.from_decimal(digits, exponent) }
+}
+
+// Floats as small as these have only a few figures, so outward rounding can't hide a misread input.
+test "the Biot and Fourier numbers contain those of the numbers as typed" {
+  coarse = typed(each(101, 103), -323)
+  (radius, conductivity, diffusivity, transfer, seconds) = each(
+    (coarse, typed(1, 0), typed(1, -300), typed(1, 300), typed(1, -300)),
+    (typed(1, 0), coarse, coarse, typed(1, -300), typed(1, 300)),
+    (typed(1, -100), typed(1, -200), typed(1, 100), typed(1, 0), coarse),
+    (typed(1, 100), typed(1, -200), typed(1, 0), coarse, typed(1, 0)),
+  )
+  curve = Curve.new(Problem {
+    ..melon,
+    radius: radius.float,
+    conductivity: conductivity.float,
+    diffusivity: diffusivity.float,
+    transfer_coefficient: transfer.float,
+  })
+
+  expect transfer.exact.times(radius.exact).over(conductivity.exact).is_in(curve.series.biot)
+
+  fourier = diffusivity.exact.times(seconds.exact).over(radius.exact.times(radius.exact))
+  expect fourier.is_in(curve.fourier_at(seconds.float))
+}
+
+test "a gap contains the difference of the temperatures as typed" (tenths: u16, apart: i8) {
+  air = typed(tenths, -1)
+  temperature = typed(Int(tenths) + apart, -1)
+  expect precise.decimal(Int(apart).abs(), -1).is_in(gap(temperature.float, air.float))
 }
 
 // Steps the heat equation forward on a unit sphere's shells, with no use of the series. Returns the
