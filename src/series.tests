@@ -61,6 +61,14 @@ test "multiples of π are contained" {
   }
 }
 
+test "the Biot number for an angle contains the exact one" (part: u16) {
+  angle = pi * (F64(part) + 1.0) / 65536.0
+  for index in [0, 1, 2, 11] {
+    eigenvalue = precise.pi().times(precise.whole(index)).plus(precise.of(angle))
+    expect eigenvalue.one_minus_x_cot_x().is_in(biot_for(index, angle))
+  }
+}
+
 test "each eigenvalue's ends are on either side of the exact root" (step: BiotStep, width: u8) {
   narrow = biot_of(step)
   biot = between(narrow.low, narrow.low * (1.0 + F64(width) * 1e-15))
