@@ -16,10 +16,8 @@ proof fn sum_is_between_ends(a: Interval, b: Interval, x: F64, y: F64) {
 
   claim a.low + b.low <= x + y <= a.high + b.high
 
-  prove a.low + b.low <= x + b.low
-  prove x + b.low <= x + y
-  prove x + y <= x + b.high
-  prove x + b.high <= a.high + b.high
+  // Move one operand at a time.
+  prove a.low + b.low <= x + b.low <= x + y <= x + b.high <= a.high + b.high
 }
 
 proof fn differences_are_sums() {
@@ -50,6 +48,7 @@ proof fn products_are_spanned(a: Interval, b: Interval) {
   }
 }
 
+// Moves x to its ends, and then y. The signs settle the corners that are 0 times infinity.
 proof fn product_is_spanned(a: Interval, b: Interval, x: F64, y: F64) {
   require a.has(x), b.has(y)
 
@@ -110,7 +109,7 @@ proof fn quotient_is_spanned(a: Interval, b: Interval, x: F64, y: F64) {
   prove is_between(x / y, a.low / y, a.high / y)
 
   quotient_is_between(a.low, b, y)
-  quotient_is_between(a.high, b, y)
+  quotient_is_between(a.high, b, y)  // Each end of a is then spanned by its own two corners.
 }
 
 proof fn quotient_is_between(x: F64, b: Interval, y: F64) {

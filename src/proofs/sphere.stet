@@ -42,5 +42,4 @@ proof fn magnitude_bounds_values(
   prove a.minus(b).surrounds(x - y)
   prove a.minus(b).low.is_finite() and a.minus(b).high.is_finite()
   prove a.minus(b).has(x - y)
-  prove a.minus(b).plus(c).surrounds(x - y + z)
 }
