@@ -38,12 +38,40 @@ time, since an odd count errs toward a longer wait. The working is in interval a
 last line also covers the rounding of the inputs, the eigenvalues, the sum and the printed time.
 
 ## How it's checked
-- **Proved:** A target is rejected exactly when it's outside the range or is the air temperature,
-  and the reason that's chosen is true. The calculation always ends, and can't crash.
-- **Checked on every run:** A time is only given if its error bound is within the tolerance. It's
-  proved that no path skips this, and that a tolerance that's refused as too fine is below the bound
-  that's reported.
-- **Only tested:** That the bounds are true, that the time is never early, that ordinary inputs get
-  an answer, and the reading and printing. test/true_bounds.py compares the printed numbers with
-  the series in 70 digits. Other tests use a textbook table, the method of images, a direct solution
-  of the heat equation, and numbers at the ends of the floats' range.
+**Proved, for every input:**
+- A target is rejected exactly when it's outside the range or is the air temperature, and the reason
+  that's chosen is true.
+- The command can't panic. The calculation always ends, and none of the numbers that it returns is a
+  NaN.
+- The bounds are the ones for the time and the count of terms that come with them. If the series is
+  worked out afresh for those, in interval arithmetic (src/sphere.stet), the first term left out is
+  within the first bound, and the center's distance from the target is within the second.
+- By that same working, the center has reached the target before the time that's given. The time is
+  0 s exactly when the target is the starting temperature.
+- The hours and minutes are never early, and are less than a minute late.
+- An interval's sum, difference, product, quotient and square root contain the exact answer for all
+  the floats in their operands, through overflow and underflow. Its exponential leaves two floats of
+  room beyond `F64.exp` at each end.
+- The search for a time or an eigenvalue ends on two neighboring floats, between which its test
+  turns, unless it has run to an end of its range.
+
+**Checked on every run,** with a proof that no path skips the check: A time is only given if its
+error bound is within the tolerance, and a tolerance that's refused as too fine is below the bound
+that's reported. A time or a bound that's rounded up to fewer figures is above the original, or else
+it keeps all its figures.
+
+**Where the proofs stop.** They're about floats and intervals, and the prover knows nothing of heat,
+π or the exponential. That the bounds are true of a real sphere, and the time never early, also
+rests on these, which are argued in the comments and **only tested:**
+- The series solves the heat equation, and all the terms left out come to no more than the first of
+  them. Tests use a textbook table, the method of images and a direct solution of the heat equation.
+- Each term's eigenvalue and coefficient contain the exact ones. The claims take the terms from the
+  program's own code. Tests compare the eigenvalues, their equation and its continued fraction with
+  exact fractions, and the coefficients with the textbook formula.
+- `F64.exp` is off by less than one unit in the last place, as Stet documents, and what holds for
+  the floats in an interval holds for the real numbers between them.
+
+**Also only tested:** That ordinary inputs get an answer, since a program that always gave up would
+meet the claims; that it comes promptly, with a finite time; and the reading and printing.
+test/true_bounds.py compares the printed numbers with the series in 70 digits, and test/extremes.py
+tries numbers at the ends of the floats' range.
