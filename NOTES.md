@@ -31,5 +31,5 @@
   rounded up to 2 figures. Hours and minutes are rounded up too, and are shown for times from just
   over a minute to a billion minutes. The bounds are for the time in seconds.
 - The Biot number is for information, and has no bound. It's the low end of its interval, rounded to
-  4 figures unless that would overflow. It can be well off if it, or an input, is below about 1e-318.
+  4 figures unless that would overflow. It can be well off if its working goes below about 1e-318.
 - If an option is given twice, the last value counts.
