@@ -44,6 +44,21 @@ test "an early target, with a fine tolerance" with scenarios {
   )
 }
 
+// At 2 min, this cherry's center would be at -15.7 °C.
+test "a cherry in a blast chiller isn't left in for the rest of the minute" with scenarios {
+  expect_answer(
+    "--radius 0.008 --conductivity 0.48 --diffusivity 1.48e-7 --transfer-coefficient 670 "
+      + "--start 26 --air -26 --target 3.6",
+    """
+      Time for the center to reach 3.6 °C: 63.2012 s (1 min 3.2012 s)
+      Biot number: 11.17
+      Series terms used: 3
+      Error from the terms left out: at most 1.5e-7 °C
+      Error including rounding: at most 0.000036 °C (tolerance 0.01 °C)
+      """,
+  )
+}
+
 test "the starting temperature, below zero" with scenarios {
   expect_answer(
     "--start -1.5 --target -1.5",
