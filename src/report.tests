@@ -1,4 +1,5 @@
 import ./interval { next_up }
+import ./precise { Fraction }
 
 expect duration(0.0) == "0 s"
 expect duration(60.0) == "60 s"
@@ -24,4 +25,46 @@ fn minutes_shown(seconds: F64) -> Int? {
 test "a minute is shown from just after the one before it, up to its own end" (minutes: Minutes) {
   end = F64(minutes * 60)
   for seconds in [next_up(end - 60.0), end - 30.0, end] { expect minutes_shown(seconds) == minutes }
+}
+
+// The exact seconds in words such as "1 h 2 min 3.5 s".
+fn read_time(text: Str) -> Fraction? {
+  var total = precise.whole(0)
+  for pair in text.trim_prefix("about ").words().list().chunks(2) {
+    [number, unit] = pair else return none
+    (whole, after_point) = number.cut('.')
+    decimals = after_point else ""
+    unit_seconds = match unit {
+      "h" => 3600
+      "min" => 60
+      "s" => 1
+      else => return none
+    }
+
+    amount = precise.decimal(try "{whole}{decimals}".to_int(), -decimals.size)
+    total = total.plus(amount.times(precise.whole(unit_seconds)))
+  }
+
+  total
+}
+
+// The bounds are for one time, so they say nothing of any other that the operator is shown.
+fn expect_one_time(seconds: F64) {
+  (digits, exponent) = seconds.decimal_digits() else panic("the time is finite")
+  bounded = precise.decimal(digits, exponent)
+  for text in duration(seconds).trim_suffix(")").split_text(" (") {
+    shown = read_time(text) else panic("it should read as a time")
+    expect shown.is_at_most(bounded) and bounded.is_at_most(shown)
+  }
+}
+
+test "each way that a time is shown is exactly that time" (
+  minutes: Minutes,
+  part: u32,
+  count: figures.Count,
+) {
+  start = F64(minutes * 60 - 60)
+  end = start + 60.0
+  inside = figures.above(start + 60.0 * F64(part) / 4294967296.0, count)
+  for seconds in [next_up(start), inside, end.nextafter(0.0), end] { expect_one_time(seconds) }
 }

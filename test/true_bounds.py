@@ -15,7 +15,7 @@ from decimal import Decimal, getcontext
 getcontext().prec = 70
 PI = Decimal("3.141592653589793238462643383279502884197169399375105820974944592307816")
 ANSWER = re.compile(
-    r"Time for .*: (\S+) s.*\nBiot number: (\S+)\nSeries terms used: (\d+)\n"
+    r"Time for .*: (\S+) s(?: \((.*)\))?\nBiot number: (\S+)\nSeries terms used: (\d+)\n"
     r"Error from .*: at most (\S+) °C\nError including .*: at most (\S+) °C .*\n"
 )
 MELON = {
@@ -62,11 +62,18 @@ def run(case):
     )
 
 
+def read_time(words):
+    """The seconds in words such as "1 h 2 min 3.5 s"."""
+    units = {"h": 3600, "min": 60, "s": 1}
+    return sum(Decimal(n) * units[unit] for n, unit in re.findall(r"([\d.]+) (\w+)", words))
+
+
 def check_answer(case):
     result = run(case)
     match = ANSWER.fullmatch(result.stdout)
     assert result.returncode == 0 and match, (case, result)
-    seconds, shown_biot, count, omitted_bound, total_bound = map(Decimal, match.groups())
+    seconds, in_minutes = Decimal(match[1]), match[2]
+    shown_biot, count, omitted_bound, total_bound = map(Decimal, match.groups()[2:])
     given = {name: Decimal(value) for name, value in case.items()}
     biot = given["transfer-coefficient"] * given["radius"] / given["conductivity"]
     fourier = given["diffusivity"] * seconds / given["radius"] ** 2
@@ -75,6 +82,7 @@ def check_answer(case):
     past_target = abs(given["target"] - given["air"]) - start_gap * sum(terms)
 
     context = (case, result.stdout)
+    assert in_minutes is None or read_time(in_minutes) == seconds, context
     assert abs(shown_biot / biot - 1) <= Decimal("0.0005"), context
     assert start_gap * abs(sum(terms[int(count):])) <= omitted_bound, context
     assert 0 <= past_target <= total_bound <= given["tolerance"], context
