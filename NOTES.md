@@ -28,8 +28,8 @@
 - If the working overflows or underflows, or the target is within rounding of the air temperature,
   the program says that it can't bound the error, and exits with 1.
 - The time is rounded up to 6 figures, or to more if the tolerance needs them. The bounds are
-  rounded up to 2 figures. Hours and minutes are rounded up too, and are shown for times from just
-  over a minute to a billion minutes. The bounds are for the time in seconds.
+  rounded up to 2 figures. From just over a minute to a billion minutes, exactly the same time is
+  also shown in hours, minutes and seconds.
 - The Biot number is for information, and has no bound. It's the low end of its interval, rounded to
   4 figures unless that would overflow. It can be well off if its working goes below about 1e-318.
 - If an option is given twice, the last value counts.

@@ -8,7 +8,7 @@ Build it with `stet build`, which writes tmp/main. For a melon of 8 cm radius:
 
     $ tmp/main --radius 0.08 --conductivity 0.6 --diffusivity 1.4e-7 \
         --transfer-coefficient 25 --start 30 --air 2 --target 7
-    Time for the center to reach 7 °C: 18419.2 s (about 5 h 7 min)
+    Time for the center to reach 7 °C: 18419.2 s (5 h 6 min 59.2 s)
     Biot number: 3.333
     Series terms used: 1
     Error from the terms left out: at most 0.00074 °C
@@ -27,10 +27,10 @@ It exits with 0 for an answer, 1 if it can't meet the tolerance, and 2 for a bad
 that's never reached. The reason goes to standard error.
 
 ## What the bounds mean
-At the printed time in seconds, the sphere's center has reached the target, and is past it by no
-more than the last line says. The bounds are on temperature, and not on time: where the center
-barely moves, as it does just after the start, use a finer tolerance to pin the time down. They
-don't cover how a real fruit differs from a uniform sphere, as by evaporation or respiration.
+At the printed time, the sphere's center has reached the target, and is past it by no more than
+the last line says. The bounds are on temperature, and not on time: where the center barely moves,
+as it does just after the start, use a finer tolerance to pin the time down. They don't cover how
+a real fruit differs from a uniform sphere, as by evaporation or respiration.
 
 After the first, the series' terms alternate in sign and shrink, so all that are left out come to
 no more than the first of them. The top of src/series.stet derives this. Terms are added two at a
@@ -48,7 +48,8 @@ last line also covers the rounding of the inputs, the eigenvalues, the sum and t
   within the first bound, and the center's distance from the target is within the second.
 - By that same working, the center has reached the target before the time that's given. The time is
   0 s exactly when the target is the starting temperature.
-- The hours and minutes are never early, and are less than a minute late.
+- The hours, minutes and seconds add up to the time, to the whole second. Its decimals are copied
+  as text, which is only tested.
 - An interval's sum, difference, product, quotient and square root contain the exact answer for all
   the floats in their operands, through overflow and underflow. Its exponential leaves two floats of
   room beyond `F64.exp` at each end.

@@ -22,7 +22,7 @@ test "a melon" with scenarios {
   expect_answer(
     "",
     """
-      Time for the center to reach 7 °C: 18419.2 s (about 5 h 7 min)
+      Time for the center to reach 7 °C: 18419.2 s (5 h 6 min 59.2 s)
       Biot number: 3.333
       Series terms used: 1
       Error from the terms left out: at most 0.00074 °C
@@ -35,7 +35,7 @@ test "an early target, with a fine tolerance" with scenarios {
   expect_answer(
     "--target 29.9 --tolerance 1e-9",
     """
-      Time for the center to reach 29.9 °C: 1956.135207 s (about 33 min)
+      Time for the center to reach 29.9 °C: 1956.135207 s (32 min 36.135207 s)
       Biot number: 3.333
       Series terms used: 7
       Error from the terms left out: at most 3.1e-10 °C

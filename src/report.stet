@@ -13,26 +13,33 @@ pub fn answer(problem: Problem, tolerance: F64, estimate: Estimate) -> Text {
     """
 }
 
+// The hours and minutes aren't rounded. A small fruit can cool by degrees in a minute, and the
+// bounds only hold for this one time.
 fn duration(seconds: F64) -> Text {
-  (hours, minutes) = hours_and_minutes(seconds) else return "{seconds} s"
+  plain = "{seconds}"
+  (hours, minutes, whole_seconds) = clock_parts(seconds) else return "{plain} s"
   shown_hours = if hours > 0 { "{hours} h " } else { "" }
-  "{seconds} s (about {shown_hours}{minutes} min)"
+
+  // The decimals are copied as text, since a subtraction would change them.
+  decimals = plain[plain.find_or_end('.')..]
+  "{plain} s ({shown_hours}{minutes} min {whole_seconds}{decimals} s)"
 }
 
-// Rounds up to a whole minute, for times from just over a minute to a billion minutes.
-fn hours_and_minutes(seconds: F64) -> (Int, Int)? {
+// The whole hours, minutes and seconds, for times from just over a minute to a billion minutes.
+fn clock_parts(seconds: F64) -> (Int, Int, Int)? {
   claim (result is not none) == (60.0 < seconds <= 60e9)
-  claim if result is some((hours, minutes)) { hours >= 0 and 0 <= minutes < 60 }
-
-  // They're never early, and are less than a minute late.
-  claim if result is some((hours, minutes)) { seconds <= F64(3600 * hours + 60 * minutes) }
-  claim if result is some((hours, minutes)) {
-    F64(3600 * hours + 60 * minutes - 60) < seconds.ceil()
+  claim if result is some((hours, minutes, rest)) {
+    hours >= 0 and 0 <= minutes < 60 and 0 <= rest < 60
   }
 
-  whole_seconds = try seconds.ceil().to_int(61, 60_000_000_000)
-  minutes = whole_seconds.ceil_div(60)
-  (minutes / 60, minutes % 60)
+  // They add up to the time, apart from its decimals.
+  claim if result is some((hours, minutes, rest)) {
+    F64(3600 * hours + 60 * minutes + rest) == seconds.floor()
+  }
+
+  if not (60.0 < seconds <= 60e9) { return none }
+  whole = Int(seconds.floor())
+  (whole / 3600, whole / 60 % 60, whole % 60)
 }
 
 pub fn refusal(problem: Problem, tolerance: F64, reason: Refusal) -> Text {
