@@ -106,6 +106,16 @@ test "each refusal has its reason and its exit code, and prints no time" with sc
   expect_refusal(refused.options, refused.code, refused.message)
 }
 
+// The Biot number is 1, but floats as small as these can only tell that it's about 0.9 to 1.1.
+test "a Biot number that's lost in underflow isn't shown" with scenarios {
+  expect_refusal(
+    "--radius 1e-160 --transfer-coefficient 1e-162 --conductivity 1e-322 --diffusivity 1e-300 "
+      + "--tolerance 10 --target {each(7, 30)}",
+    1,
+    Refused.too_large.message,
+  )
+}
+
 test "sizes, properties and the tolerance have to be positive" with scenarios {
   name = each("radius", "conductivity", "diffusivity", "transfer-coefficient", "tolerance")
   expect_refusal("--{name} {each("0", "-1")}", 2, "--{name}: has to be above 0 (see --help)")
