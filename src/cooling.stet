@@ -46,6 +46,9 @@ pub fn estimate(problem: Problem, tolerance: Positive) -> Estimate {
     }
   }
 
+  // Wherever in its range the true Biot number is, the one that's returned is within 0.001% of it.
+  claim if succeeds { sphere.is_near_biot(problem, result.biot) }
+
   // The starting temperature is reached at once.
   claim if succeeds and problem.target == problem.start {
     result.seconds == 0.0

@@ -17,6 +17,16 @@ test "above is above, and close" (bits: u64, count: Count) {
   }
 }
 
+// The claim on `nearest` would hold even if it returned 0.
+test "nearest is within half a unit of its last figure" (bits: u64, count: Count) {
+  x = F64.from_bits(bits).abs()
+  if not x.is_finite() { return }
+
+  // The rounded decimal is then rounded to a float.
+  allowed = x * (0.5 * F64(10).powi(1 - count)) + 2.0 * (x - x.nextafter(0.0))
+  expect (nearest(x, count) - x).abs() <= allowed
+}
+
 // The claim on `above` would hold even if it kept every figure, and says nothing of printing.
 test "above prints briefly, as a decimal that's above" (bits: u64, count: Count) {
   x = F64.from_bits(bits).abs()

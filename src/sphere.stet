@@ -13,6 +13,12 @@ pub spec fn biot(problem: Problem) -> Interval {
     .over(around(problem.conductivity))
 }
 
+pub spec fn is_near_biot(problem: Problem, shown: F64) -> Bool {
+  every possible: F64 {
+    if biot(problem).has(possible) { 1.0 <= possible / shown <= 1.00001 }
+  }
+}
+
 pub spec fn fourier(problem: Problem, seconds: F64) -> Interval {
   radius = around(problem.radius)
   around(problem.diffusivity).over(radius).over(radius).times(around(seconds))
