@@ -30,6 +30,6 @@
 - The time is rounded up to 6 figures, or to more if the tolerance needs them. The bounds are
   rounded up to 2 figures. From just over a minute to a billion minutes, exactly the same time is
   also shown in hours, minutes and seconds.
-- The Biot number is for information, and has no bound. It's the low end of its interval, rounded to
-  4 figures unless that would overflow. It can be well off if its working goes below about 1e-318.
+- The Biot number is worked out to within 0.001%, and rounded to 4 figures unless that would
+  overflow. If underflow leaves it less certain than that, the program exits with 1, as above.
 - If an option is given twice, the last value counts.

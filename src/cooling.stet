@@ -76,6 +76,10 @@ pub fn estimate(problem: Problem, tolerance: Positive) -> Estimate {
 
   if problem.rejection() is some(reason) { fail Refusal.unreachable(reason) }
   var curve = Curve.new(problem)
+
+  // Underflow can leave the Biot number so uncertain that the one that's shown would be wrong.
+  if curve.series.biot.high / curve.biot > 1.00001 { fail Refusal.out_of_range }
+  proof sphere.narrow_biot_is_near(problem, curve.biot)
   if problem.target == problem.start {
     // The series converges too slowly at time 0 to be used, and isn't needed.
     return Estimate {
@@ -122,6 +126,7 @@ type Curve {
 
 spec fn Curve.is_for(self, problem: Problem) -> Bool {
   identical(@series.biot, sphere.biot(problem))
+    and @biot == sphere.biot(problem).low
     and identical(@start_gap, sphere.gap(problem, problem.start))
     and identical(@target_gap, sphere.gap(problem, problem.target))
     and every seconds: F64 {

@@ -63,6 +63,13 @@ expect refusal(Problem { ..melon, target: 2.0 }, 0.01) == :unreachable(:target_i
 expect refusal(Problem { ..melon, radius: 1e200 }, 0.01) == :out_of_range
 expect refusal(Problem { ..melon, conductivity: 1e-320 }, 0.01) == :out_of_range
 
+test "a Biot number whose working underflows is given while enough of its figures are known" {
+  at_start = Problem { ..unit_sphere, target: 100.0 }
+  found = estimate(Problem { ..at_start, transfer_coefficient: 1e-317 }, 0.01)
+  expect (found.biot / 1e-317).is_near(1.0, 1e-5)
+  expect refusal(Problem { ..at_start, transfer_coefficient: 1e-319 }, 0.01) == :out_of_range
+}
+
 test "any numbers get a sound answer or a reason" (problem: Problem, tolerance: Positive) {
   found = estimate(problem, tolerance) catch _ { return }
   expect found.seconds.is_finite() and found.seconds >= 0.0

@@ -43,3 +43,24 @@ proof fn magnitude_bounds_values(
   prove a.minus(b).low.is_finite() and a.minus(b).high.is_finite()
   prove a.minus(b).has(x - y)
 }
+
+pub proof fn narrow_biot_is_near(problem: Problem, shown: Positive) {
+  claim if shown == biot(problem).low and biot(problem).high / shown <= 1.00001 {
+    is_near_biot(problem, shown)
+  }
+
+  spec range = biot(problem)
+  prove every x: F64 {
+    if range.has(x) and shown == range.low and range.high / shown <= 1.00001 {
+      1.0 <= x / shown <= 1.00001
+    }
+  } by {
+    ratio_is_between(shown, x, range.high)
+  }
+}
+
+proof fn ratio_is_between(low: Positive, x: F64, high: F64) {
+  require low <= x <= high
+
+  claim 1.0 <= x / low <= high / low
+}
