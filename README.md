@@ -57,10 +57,10 @@ last line also covers the rounding of the inputs, the eigenvalues, the sum and t
 - The search for a time or an eigenvalue ends on two neighboring floats, between which its test
   turns, unless it has run to an end of its range.
 
-**Checked on every run,** with a proof that no path skips the check: A time is only given if its
-error bound is within the tolerance, and a tolerance that's refused as too fine is below the bound
-that's reported. A time or a bound that's rounded up to fewer figures is above the original, or else
-it keeps all its figures.
+**Checked on every run,** with a proof that no path skips the check: A time is only given if both
+of its error bounds are within the tolerance, and a tolerance that's refused as too fine is below
+the bound that's reported. A time or a bound that's rounded up to fewer figures is above the
+original, or else it keeps all its figures.
 
 **Where the proofs stop.** They're about floats and intervals, and the prover knows nothing of heat,
 π or the exponential. That the bounds are true of a real sphere, and the time never early, also

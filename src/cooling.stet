@@ -27,7 +27,7 @@ pub type Refusal =
 pub fn estimate(problem: Problem, tolerance: Positive) -> Estimate {
   claim never panics
   claim terminates
-  claim if succeeds { result.total_error <= tolerance }
+  claim if succeeds { result.omitted_error <= result.total_error <= tolerance }
   claim if fails Refusal.tolerance_too_fine(offered) { offered > tolerance and offered.is_finite() }
 
   // The bounds are the ones for the time and the count of terms that are returned.
@@ -176,11 +176,14 @@ fn Curve.seconds_to_target(self) -> F64? {
 fn Curve.estimate_at(self, seconds: F64) -> Estimate {
   omitted = @start_gap.times(@series.omitted_at(@fourier_at(seconds)))
   miss = @gap_at(seconds).minus(@target_gap).plus(omitted)
+  omitted_error = figures.above(omitted.magnitude(), error_figures)
   Estimate {
     seconds,
     biot: @biot,
     term_count: @series.term_count(),
-    omitted_error: figures.above(omitted.magnitude(), error_figures),
-    total_error: figures.above(miss.magnitude(), error_figures),
+    omitted_error,
+
+    // The tolerance is tested against this, and the spec asks it of the terms left out.
+    total_error: max(figures.above(miss.magnitude(), error_figures), omitted_error),
   }
 }

@@ -84,7 +84,7 @@ def check_answer(case):
     context = (case, result.stdout)
     assert in_minutes is None or read_time(in_minutes) == seconds, context
     assert abs(shown_biot / biot - 1) <= Decimal("0.0005"), context
-    assert start_gap * abs(sum(terms[int(count):])) <= omitted_bound, context
+    assert start_gap * abs(sum(terms[int(count):])) <= omitted_bound <= total_bound, context
     assert 0 <= past_target <= total_bound <= given["tolerance"], context
 
 
