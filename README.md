@@ -48,6 +48,8 @@ last line also covers the rounding of the inputs, the eigenvalues, the sum and t
   within the first bound, and the center's distance from the target is within the second.
 - By that same working, the center has reached the target before the time that's given. The time is
   0 s exactly when the target is the starting temperature.
+- The wait isn't padded. It's a time at which that working has only just reached the target, rounded
+  up to 6 figures or more. That the rounding adds no more than it should is only tested.
 - Before it's rounded to 4 figures, the Biot number is within 0.001% of the one for the inputs.
 - The hours, minutes and seconds add up to the time, to the whole second. Its decimals are copied
   as text, which is only tested.

@@ -46,6 +46,16 @@ pub fn estimate(problem: Problem, tolerance: Positive) -> Estimate {
     }
   }
 
+  // The wait isn't padded. The time is one at which the target is just reached, rounded up.
+  claim if succeeds and problem.target != problem.start {
+    any reached: F64 {
+      sphere.has_just_reached_target(problem, reached, result.term_count)
+        and any count: figures.Count {
+          count >= 6 and result.seconds == figures.above(reached, count)
+        }
+    }
+  }
+
   // Wherever in its range the true Biot number is, the one that's returned is within 0.001% of it.
   claim if succeeds { sphere.is_near_biot(problem, result.biot) }
 
@@ -97,6 +107,7 @@ pub fn estimate(problem: Problem, tolerance: Positive) -> Estimate {
     decreases previous_seconds.ordered_bits()
 
     seconds = curve.seconds_to_target() else break
+    prove sphere.has_just_reached_target(problem, seconds, curve.series.term_count())
     for count in min_time_figures..=figures.max_count {
       candidate = curve.estimate_at(figures.above(seconds, count))
       proof sphere.small_miss_is_within(problem, candidate.seconds, candidate.term_count, tolerance)
@@ -167,6 +178,13 @@ fn Curve.has_surely_reached(self, seconds: F64) -> Bool { @gap_at(seconds).high 
 fn Curve.seconds_to_target(self) -> F64? {
   claim if result is some(seconds) {
     0.0 <= seconds <= longest_seconds and @has_surely_reached(seconds)
+  }
+
+  claim if result is some(seconds) {
+    any before: F64 {
+      before.ordered_bits() + 1 == seconds.ordered_bits()
+        and (before == 0.0 or not @has_surely_reached(before))
+    }
   }
 
   if not @has_surely_reached(longest_seconds) { return none }

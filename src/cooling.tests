@@ -24,6 +24,13 @@ test "a late target takes one term, whose time has a closed form" {
   expect 0.0 < found.seconds - (400.0 / pi).ln() * 4.0 / (pi * pi) < 1e-5
 }
 
+// Any later time would meet the tolerance too, so only the closed form shows one that's too long.
+test "a target that's within the tolerance of the air isn't given a longer wait" {
+  target = each(0.005, 1e-9, 1e-20, 1e-300)
+  found = estimate(Problem { ..unit_sphere, target }, 0.01)
+  expect 1.0 < found.seconds / ((400.0 / pi / target).ln() * 4.0 / (pi * pi)) < 1.00001
+}
+
 test "a small Biot number gives Newton's law of cooling" {
   found = estimate(Problem { ..unit_sphere, transfer_coefficient: 1e-12 }, 1e-9)
   expect (found.seconds * 3e-12).is_near(F64(2).ln(), 1e-10)

@@ -53,6 +53,14 @@ pub spec fn has_reached_target(problem: Problem, seconds: F64, count: Size) -> B
   count % 2 == 1 and summed_gap(problem, seconds, count).high <= gap(problem, problem.target).low
 }
 
+// At the float before this time, it hadn't. At time 0 that needs no working.
+pub spec fn has_just_reached_target(problem: Problem, seconds: F64, count: Size) -> Bool {
+  has_reached_target(problem, seconds, count) and any before: F64 {
+    before.ordered_bits() + 1 == seconds.ordered_bits()
+      and (before == 0.0 or not has_reached_target(problem, before, count))
+  }
+}
+
 // This uses the values in the ranges, and not the interval arithmetic that `miss` does on them.
 pub spec fn is_within(problem: Problem, seconds: F64, count: Size, tolerance: F64) -> Bool {
   every summed: F64 {
