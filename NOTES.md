@@ -2,12 +2,21 @@
 
 ## Open questions about the spec
 - **May the air be warmer than the fruit?** The spec speaks of cooling, but gives the target's range
-  as "from starting to air temperature". The same series covers warming, so it's accepted.
+  as "from starting to air temperature". The same series covers warming, so it's accepted. The
+  risk is a swapped `--start` and `--air`, which gives the README's melon 1 h 29 min in place of
+  5 h 7 min, with no warning. Refusing warmer air would catch that.
 - **What if the starting, air and target temperatures are all the same?** The time could be 0, but
   the spec rejects the air temperature as a target, so it's rejected.
 - **Does the tolerance cover rounding?** The spec only asks it of the terms left out. That bound
   could be driven far below the rounding error, and would then mislead, so the tolerance has to
   cover both. The program prints the bound on the terms left out by itself too.
+- **Should the time have a bound of its own?** The spec's tolerance is on temperature, so a target
+  very near the start can get a longer wait than it needs. At the default tolerance, the melon's is
+  0.1% too long for 29 °C, 13% for 29.999 °C and 83% for 29.999999 °C. It's never too short. The
+  program could add terms until the time settles too.
+- **Should temperatures be compared as they're typed?** They're compared as floats. So from a start
+  of 30 °C, a target of 30.00000000000000001 °C takes 0 s, where the spec would reject it. Telling
+  them apart would take exact decimals, and no thermometer can.
 
 ## Rules that must always hold
 1. The terms left out never change the center's temperature by more than the bound that I'm shown.
