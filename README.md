@@ -49,9 +49,8 @@ last line also covers the rounding of the inputs, the eigenvalues, the sum and t
   within the first bound, and the center's distance from the target is within the second.
 - By that same working, the center has reached the target before the time that's given. The time is
   0 s exactly when the target is the starting temperature.
-- The wait isn't padded. It's a time at which that working has only just reached the target, rounded
-  up to 6 figures or more. That the rounding adds no more than it should is only tested.
-- Before it's rounded to 4 figures, the Biot number is within 0.001% of the one for the inputs.
+- The time is one at which the terms that were used have only just reached the target, rounded up
+  to 6 figures or more. More terms may shorten it. How much the rounding adds is only tested.
 - The hours, minutes and seconds add up to the time, to the whole second. Its decimals are copied
   as text, which is only tested.
 - An interval's sum, difference, product, quotient and square root contain the exact answer for all
@@ -63,7 +62,8 @@ last line also covers the rounding of the inputs, the eigenvalues, the sum and t
 **Checked on every run,** with a proof that no path skips the check: A time is only given if both
 of its error bounds are within the tolerance, and a tolerance that's refused as too fine is below
 the bound that's reported. A time or a bound that's rounded up to fewer figures is above the
-original, or else it keeps all its figures.
+original, or else it keeps all its figures. Before it's rounded to 4 figures, the Biot number is
+within 0.001% of the one for the inputs, or else there's no answer.
 
 **Where the proofs stop.** They're about floats and intervals, and the prover knows nothing of heat,
 π or the exponential. That the bounds are true of a real sphere, and the time never early, also
