@@ -1,23 +1,5 @@
 # Notes
 
-## Open questions about the spec
-- **May the air be warmer than the fruit?** The spec speaks of cooling, but gives the target's range
-  as "from starting to air temperature". The same series covers warming, so it's accepted. The
-  risk is a swapped `--start` and `--air`, which gives the README's melon 1 h 29 min in place of
-  5 h 7 min, with no warning. Refusing warmer air would catch that.
-- **What if the starting, air and target temperatures are all the same?** The time could be 0, but
-  the spec rejects the air temperature as a target, so it's rejected.
-- **Does the tolerance cover rounding?** The spec only asks it of the terms left out. That bound
-  could be driven far below the rounding error, and would then mislead, so the tolerance has to
-  cover both. The program prints the bound on the terms left out by itself too.
-- **Should the time have a bound of its own?** The spec's tolerance is on temperature, so a target
-  very near the start can get a longer wait than it needs. At the default tolerance, the melon's is
-  0.1% too long for 29 °C, 13% for 29.999 °C and 83% for 29.999999 °C. It's never too short. The
-  program could add terms until the time settles too.
-- **Should temperatures be compared as they're typed?** They're compared as floats. So from a start
-  of 30 °C, a target of 30.00000000000000001 °C takes 0 s, where the spec would reject it. Telling
-  them apart would take exact decimals, and no thermometer can.
-
 ## Rules that must always hold
 1. The terms left out never change the center's temperature by more than the bound that I'm shown.
 2. If I'm given a time, the center is within my tolerance of the target at that time, as it's
@@ -26,9 +8,26 @@
 4. A target outside the range from the starting to the air temperature, or equal to the air
    temperature, is rejected with a reason. No other target is rejected as unreachable.
 5. Whatever numbers I type, I get an answer or a reason, and never a hang, a crash or a NaN.
+6. I never get a warming time unless I asked for warming, and never a cooling time if I did.
+7. If the air is on the side that I said it was, I'm never refused for its side, and get just the
+   answer or the reason that my numbers call for.
 
 ## Other rules
-- A target equal to the starting temperature takes 0 s, with no terms and no error.
+- Without `--warming`, air that's warmer than the starting temperature is refused. The reason gives
+  both temperatures, says that `--start` and `--air` may be swapped, and names `--warming`.
+- With `--warming`, which takes no value, air that's colder than the starting temperature is
+  refused. The reason gives both temperatures, says that the air is colder than the fruit, and names
+  `--warming`.
+- Those two refusals exit with 2, and print nothing on standard output. They come after the checks
+  on each option's own value, and before any check on the target or the tolerance. So they apply
+  whatever the target is, even the starting temperature.
+- Fruit that starts at the air temperature is rejected, with or without `--warming`, even if the
+  target is that temperature too.
+- Any other fruit that isn't refused takes 0 s to reach its starting temperature, with no terms and
+  no error.
+- The tolerance covers rounding as well as the terms left out.
+- The time has no bound of its own. The tolerance is on temperature, so a target very near the start
+  can get a longer wait than it needs.
 - The radius, conductivity, diffusivity, transfer coefficient and tolerance have to be above 0, and
   no temperature may be below -273.15 °C. Numbers are read as 64-bit floats, so two temperatures
   that agree to about 16 figures count as equal.
