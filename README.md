@@ -22,10 +22,14 @@ Build it with `stet build`, which writes tmp/main. For a melon of 8 cm radius:
 | `--transfer-coefficient` | W/(m² K) |
 | `--start`, `--air`, `--target` | °C |
 | `--tolerance`, which is 0.01 if it's left out | °C |
+| `--warming`, to warm the fruit and not cool it | It takes no value |
 
-It exits with 0 for an answer, 1 if it can't meet the tolerance, and 2 for a bad option or a target
-that's never reached. It exits with 1 too for numbers that it can't compute with, and with 101 if it
-can't write its output. The reason goes to standard error.
+Without `--warming`, air that's warmer than the fruit is refused, since `--start` and `--air` may be
+swapped. With it, air that's colder than the fruit is refused.
+
+It exits with 0 for an answer, 1 if it can't meet the tolerance, and 2 for a bad option, air on the
+wrong side or a target that's never reached. It exits with 1 too for numbers that it can't compute
+with, and with 101 if it can't write its output. The reason goes to standard error.
 
 ## What the bounds mean
 At the printed time, the sphere's center has reached the target, and is past it by no more than

@@ -5,7 +5,7 @@ import cli
 import io
 import system
 import ./cooling { Refusal }
-import ./problem { Celsius, Positive, Problem }
+import ./problem { Celsius, Direction, Positive, Problem }
 import ./report
 
 // Estimates how long the center of a round fruit takes to reach a target temperature.
@@ -18,6 +18,7 @@ data Options {
   air: Celsius,                    // the air temperature, in °C
   target: Celsius,                 // the temperature for the center to reach, in °C
   tolerance: Positive = 0.01,      // the largest temperature error to accept, in °C
+  warming: Bool,                   // warm the fruit, in air that's warmer than it is
 }
 
 Options is cli.Cli
@@ -34,10 +35,18 @@ fn Options.problem(self) -> Problem {
   }
 }
 
+fn Options.direction(self) -> Direction {
+  if @warming { :warming } else { :cooling }
+}
+
 // A rejected target is a mistake in the input, so it has the same code as a bad option.
 table exit_code(refusal: Refusal) -> u8 {
   :unreachable(_)                         => 2
   :tolerance_too_fine(_) or :out_of_range => 1
+}
+
+fn refuse(code: u8, reason: Str) -> u8 {
+  io.report(code, "cooltime: {system.unquoted_line(reason)}")
 }
 
 fn main() -> u8 {
@@ -57,9 +66,11 @@ fn main() -> u8 {
 
   options = cli.read<Options>("cooltime") catch e { return cli.report(e) }
   problem = options.problem()
+  direction = options.direction()
+  if problem.goes_against(direction) { return refuse(2, report.wrong_side(problem, direction)) }
+
   estimate = cooling.estimate(problem, options.tolerance) catch refusal {
-    message = report.refusal(problem, options.tolerance, refusal)
-    return io.report(exit_code(refusal), "cooltime: {system.unquoted_line(message)}")
+    return refuse(exit_code(refusal), report.refusal(problem, options.tolerance, refusal))
   }
 
   Console.print(report.answer(problem, options.tolerance, estimate))

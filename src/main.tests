@@ -61,7 +61,7 @@ test "a cherry in a blast chiller isn't left in for the rest of the minute" with
 
 test "the starting temperature, below zero" with scenarios {
   expect_answer(
-    "--start -1.5 --target -1.5",
+    "--start -1.5 --target -1.5 --warming",
     """
       Time for the center to reach -1.5 °C: 0 s
       Biot number: 3.333
@@ -127,4 +127,88 @@ test "a value has to be a finite number" with scenarios {
     2,
     "--target has to be a number, such as 0.5 or 1e-8 (see --help)",
   )
+}
+
+test "a melon that's warmed on purpose" with scenarios {
+  expect_answer(
+    "--start 2 --air 30 --warming",
+    """
+      Time for the center to reach 7 °C: 5314.78 s (1 h 28 min 34.78 s)
+      Biot number: 3.333
+      Series terms used: 3
+      Error from the terms left out: at most 0.0000075 °C
+      Error including rounding: at most 0.000017 °C (tolerance 0.01 °C)
+      """,
+  )
+}
+
+// For temperatures of 2 °C and 30 °C, each of these would otherwise get a time or another reason.
+const later_checks = [
+  "--target 7",
+  "--target 2",
+  "--target 30",
+  "--target 40",
+  "--target -1",
+  "--tolerance 1e-20",
+  "--radius 1e200",
+]
+
+test "warmer air is refused without --warming, whatever the target or tolerance" with scenarios {
+  expect_refusal(
+    "--start 2 --air 30 {each(later_checks)}",
+    2,
+    "the air, 30 °C, is warmer than the fruit, 2 °C: --start and --air may be swapped. "
+      + "To warm the fruit, add --warming",
+  )
+}
+
+test "colder air is refused with --warming, whatever the target or tolerance" with scenarios {
+  expect_refusal(
+    "--warming {each(later_checks)}",
+    2,
+    "the air, 2 °C, is colder than the fruit, 30 °C, so it can't warm it. "
+      + "To cool the fruit, leave out --warming",
+  )
+}
+
+test "each option's own value is checked before the air's side" with scenarios {
+  wrong_side = each("--start 2 --air 30", "--warming")
+  (option, message) = each(
+    ("--tolerance 0", "--tolerance: has to be above 0"),
+    ("--target -274", "--target: can't be below absolute zero, -273.15 °C"),
+  )
+  expect_refusal("{wrong_side} {option}", 2, "{message} (see --help)")
+}
+
+test "a target that warming never reaches is rejected" with scenarios {
+  expect_refusal(
+    "--warming --radius 0.035 --conductivity 0.55 --transfer-coefficient 20 "
+      + "--start 4 --air 20 --target 21",
+    2,
+    "the target, 21 °C, is outside the range from 4 °C to 20 °C: the center never passes the air "
+      + "temperature",
+  )
+}
+
+test "fruit at the air temperature is rejected alike, with or without --warming" with scenarios {
+  air = each("5", "5.00000000000000001")  // These are read as the same float.
+  expect_refusal(
+    "--start 5 --air {air} --target {each(5, 7)} {each("--warming", "--tolerance 0.01")}",
+    2,
+    "the fruit starts at the air temperature, 5 °C, so it neither cools nor warms",
+  )
+}
+
+test "--warming takes no value" with scenarios {
+  expect_refusal(
+    "--warming={each("true", "false")}",
+    2,
+    "--warming doesn't take a value (see --help)",
+  )
+}
+
+test "the help lists --warming" with scenarios {
+  scenarios.run(main, autostart: false, () => {
+    expect run_command("--help").stdout.contains("\n  --warming  ")
+  })
 }

@@ -15,6 +15,17 @@ pub data Problem {
   target: Celsius,
 }
 
+// Which way the operator means the fruit's temperature to go.
+pub type Direction = cooling | warming
+
+// Whether the air would take the fruit the other way. Air at the fruit's temperature doesn't.
+pub fn Problem.goes_against(self, direction: Direction) -> Bool {
+  match direction {
+    :cooling => @air > @start
+    :warming => @air < @start
+  }
+}
+
 pub type Rejection =
   | nothing_changes  // The fruit starts at the air temperature.
   | target_is_air

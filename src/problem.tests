@@ -31,3 +31,15 @@ test "fruit that starts at the air temperature" {
 }
 
 expect rejection(start: 30.0, air: 0.0, target: -0.0) == :target_is_air
+
+test "the least difference puts the air on one side, and none puts it on neither" {
+  (start, air, is_warmer, is_colder) = each(
+    (0.0, 5e-324, true, false),
+    (0.0, -5e-324, false, true),
+    (0.0, -0.0, false, false),
+    (-0.0, 0.0, false, false),
+  )
+  problem = Problem { ..melon, start, air }
+  expect problem.goes_against(:cooling) == is_warmer
+  expect problem.goes_against(:warming) == is_colder
+}

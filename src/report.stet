@@ -1,7 +1,7 @@
 // The words that the operator reads.
 import ./cooling { Estimate, Refusal }
 import ./figures
-import ./problem { Problem, Rejection }
+import ./problem { Direction, Problem, Rejection }
 
 pub fn answer(problem: Problem, tolerance: F64, estimate: Estimate) -> Text {
   """
@@ -40,6 +40,18 @@ fn clock_parts(seconds: F64) -> (Int, Int, Int)? {
   if not (60.0 < seconds <= 60e9) { return none }
   whole = Int(seconds.floor())
   (whole / 3600, whole / 60 % 60, whole % 60)
+}
+
+// Why a problem that goes against this direction is refused.
+pub fn wrong_side(problem: Problem, direction: Direction) -> Text {
+  air = "the air, {problem.air} °C,"
+  fruit = "the fruit, {problem.start} °C"
+  match direction {
+    :cooling => "{air} is warmer than {fruit}: --start and --air may be swapped. To warm the "
+      + "fruit, add --warming"
+    :warming => "{air} is colder than {fruit}, so it can't warm it. To cool the fruit, leave out "
+      + "--warming"
+  }
 }
 
 pub fn refusal(problem: Problem, tolerance: F64, reason: Refusal) -> Text {

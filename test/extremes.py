@@ -21,6 +21,8 @@ for _ in range(1000):
     air, target, start = sorted(rng.sample(CELSIUS, 3), key=float, reverse=rng.random() < 0.5)
     options = [f"--{name}={rng.choice(POSITIVE)}" for name in NAMES]
     options += [f"--start={start}", f"--air={air}", f"--target={target}"]
+    if float(air) > float(start):
+        options.append("--warming")
     result = subprocess.run(
         [os.environ["PROGRAM"], *options], capture_output=True, encoding="utf-8", timeout=10
     )

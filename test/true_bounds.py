@@ -57,6 +57,8 @@ def series_terms(biot, fourier, at_least):
 
 def run(case):
     options = [f"--{name}={value}" for name, value in case.items()]
+    if Decimal(case["air"]) > Decimal(case["start"]):
+        options.append("--warming")
     return subprocess.run(
         [os.environ["PROGRAM"], *options], capture_output=True, encoding="utf-8", timeout=30
     )
