@@ -44,8 +44,12 @@ last line also covers the rounding of the inputs, the eigenvalues, the sum and t
 
 ## How it's checked
 **Proved, for every input:**
-- A target is rejected exactly when it's outside the range or is the air temperature, and the reason
-  that's chosen is true.
+- A time is only printed for warming if `--warming` was given, and for cooling if it wasn't.
+- Once the options are read, air on the wrong side ends the command with 2, whatever the target and
+  the tolerance are. Any other air goes on to the calculation, which doesn't see `--warming`, and a
+  time that it finds is printed. The refusals' wording is only tested.
+- The calculation rejects a target exactly when it's outside the range or is the air temperature,
+  and the reason that's chosen is true.
 - The command can't panic. The calculation always ends, and none of the numbers that it returns is a
   NaN.
 - The bounds are the ones for the time and the count of terms that come with them. If the series is

@@ -64,6 +64,31 @@ fn main() -> u8 {
     }
   }
 
+  // A time is only ever for warming if that was asked for, and for cooling if it wasn't.
+  claim before Console.print(_) {
+    any cli.read<Options> returned given {
+      if given.warming {
+        given.start <= given.target < given.air
+      } else {
+        given.air < given.target <= given.start
+      }
+    }
+  }
+
+  // Air on the wrong side is refused before the target or the tolerance is looked at. No other is.
+  claim after cli.read<Options> returned given {
+    is_wrong_side = if given.warming { given.air < given.start } else { given.air > given.start }
+    if is_wrong_side {
+      result == 2 and report.wrong_side called and cooling.estimate never called
+    } else {
+      cooling.estimate called and report.wrong_side never called
+    }
+  }
+
+  // The options are always read, and an estimate that succeeds is always printed.
+  claim cli.read<Options> called
+  claim after cooling.estimate returned _ { Console.print called }
+
   options = cli.read<Options>("cooltime") catch e { return cli.report(e) }
   problem = options.problem()
   direction = options.direction()
