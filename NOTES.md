@@ -11,6 +11,10 @@
 6. I never get a warming time unless I asked for warming, and never a cooling time if I did.
 7. If the air is on the side that I said it was, I'm never refused for its side, and get just the
    answer or the reason that my numbers call for.
+8. I'm never given a time by which the surface has passed my limit, and air that's suggested to me
+   does keep it.
+9. Every temperature in the chart or the surface line is within my tolerance of the sphere's true
+   one.
 
 ## Other rules
 - Without `--warming`, air that's warmer than the starting temperature is refused. The reason gives
@@ -41,3 +45,21 @@
 - The Biot number is worked out to within 0.001%, and rounded to 4 figures unless that would
   overflow. If underflow leaves it less certain than that, the program exits with 1, as above.
 - If an option is given twice, the last value counts.
+- `--surface-limit` is checked like the other temperatures. It has to be colder than the target, or
+  with `--warming` warmer, or else the program exits with 2 and names it.
+- The limit is judged on the surface's unrounded temperature at the printed time. One at or beyond
+  the air temperature is always kept. A surface that passes it exits with 3, and so may one that
+  comes within a hundredth of a unit of the last decimal.
+- That reason gives the surface's temperature and the limit. It suggests air in whole tenths of a
+  degree, with which the same command, less any chart, gets a time, and with a tenth colder (with
+  `--warming`, warmer) doesn't. If no such air is found, it says so.
+- `--chart` takes whole minutes, 1 or more. It has a row for each multiple strictly before the
+  printed time, and then `end`. More than 1,000 rows, counting `end`, exits with 2 and names it.
+- The temperatures in the chart and the surface line have 2 decimals, or the fewest more that make
+  a unit of the last no larger than the tolerance. They're rounded to nearest, though within a
+  hundredth of that unit of halfway either neighbor may be shown. Zero has no minus sign. If they
+  can't be worked out that closely, the program says so and exits with 1.
+- No refusal prints anything on standard output. The checks go in this order: each option's own
+  value, the air's side, the target and the tolerance, the limit's side, the limit itself, and the
+  chart's length.
+- The first five lines are about the center, and don't depend on `--surface-limit` or `--chart`.
