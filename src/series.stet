@@ -1,5 +1,5 @@
-// The series for the center of a sphere. With Biot number Bi and Fourier number Fo, the fraction of
-// the starting difference from the air that remains is
+// The series for the temperatures in a sphere. With Biot number Bi and Fourier number Fo, the
+// fraction of the starting difference from the air that remains at the center is
 //
 //     a(1) - a(2) + a(3) - ...,  where a(n) = C(n) exp(-λ(n)² Fo).
 //
@@ -12,6 +12,15 @@
 // -(λ² + (Bi - 1)(Bi - 2)). That product is at least -1/4, and λ(n) > π from n = 2 on, so C(n)
 // falls from there, and a(n) falls to zero. What's left after any term is thus an alternating
 // series of shrinking terms, whose sum lies between zero and its own first term.
+//
+// At the surface, each textbook term is multiplied by sin λ / λ, and for the average by volume, by
+// 3 (sin λ - λ cos λ) / λ³. Either fraction is then the sum of W(n) exp(-λ(n)² Fo), where
+//
+//     W = 2 / (q + Bi - 1) for the surface,  W = 6 / (q (q + Bi - 1)) for the average,  q = λ² / Bi.
+//
+// These terms don't alternate, so they need another bound. Every weight W is positive, and they add
+// up to 1, since the whole difference remains at Fo = 0. The eigenvalues rise, so the terms left
+// out come to between zero and exp(-λ² Fo), with the λ of the first of them.
 import math { pi }
 import ./interval { Interval, around, between, exactly, next_up }
 import ./search
@@ -19,9 +28,13 @@ import ./search
 // The parts of a term that don't depend on the time: λ and C above.
 pub data Term { eigenvalue: Interval, coefficient: Interval }
 
-fn Term.size_at(self, fourier: Interval) -> Interval {
-  @coefficient.times(@eigenvalue.squared().times(fourier).negated().exp())
+pub type Place = center | average | surface
+
+fn Term.decay_at(self, fourier: Interval) -> Interval {
+  @eigenvalue.squared().times(fourier).negated().exp()
 }
+
+fn Term.size_at(self, fourier: Interval) -> Interval { @coefficient.times(@decay_at(fourier)) }
 
 // For claims: a(index + 1), which depends on no Series.
 pub spec fn term_size(biot: Interval, fourier: Interval, index: Size) -> Interval {
@@ -80,6 +93,32 @@ pub fn Series.omitted_at(self, fourier: Interval) -> Interval {
   claim result.low == -term_size(@biot, fourier, @term_count()).magnitude() and result.high == 0.0
 
   between(-@terms[@term_count()].size_at(fourier).magnitude(), 0.0)
+}
+
+// At least exp(-λ² Fo), for the first term left out.
+pub fn Series.omitted_decay(self, fourier: Interval) -> F64 {
+  @terms[@term_count()].decay_at(fourier).magnitude()
+}
+
+// Contains the sum of the whole series for a place, including the terms left out.
+pub fn Series.remaining_at(self, place: Place, fourier: Interval) -> Interval {
+  if place == :center { return @sum_at(fourier).plus(@omitted_at(fourier)) }
+  var sum = between(0.0, @omitted_decay(fourier))
+  for index in reverse 0..@term_count() {
+    held = @terms[index]
+    sum = sum.plus(weight(place, @biot, held.eigenvalue).times(held.decay_at(fourier)))
+  }
+
+  sum
+}
+
+// W above. Nothing in it squares the Biot number, which could overflow.
+fn weight(place: Place, biot: Interval, eigenvalue: Interval) -> Interval {
+  require place != :center
+
+  q = eigenvalue.squared().over(biot)
+  divisor = q.plus(biot.minus(exactly(1.0)))
+  if place == :surface { exactly(2.0).over(divisor) } else { exactly(6.0).over(q.times(divisor)) }
 }
 
 // The first term has index 0.

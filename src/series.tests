@@ -113,3 +113,51 @@ test "the bound is the size of the first term left out" {
   second_term = 4.0 / (3.0 * pi) * (-2.25 * pi * pi * 0.1).exp()
   expect Series.new(exactly(1.0)).omitted_at(exactly(0.1)).low.is_near(-second_term, 1e-14)
 }
+
+test "the weights fit the textbook formulas, and never add up to more than 1" (step: BiotStep) {
+  biot = biot_of(step)
+  var surface_total = 0.0, average_total = 0.0
+  for index in 0..12 {
+    eigenvalue = term(biot, index).eigenvalue
+    x = eigenvalue.low
+    textbook = 4.0 * (x.sin() - x * x.cos()) / (2.0 * x - (2.0 * x).sin())
+    surface = weight(:surface, biot, eigenvalue)
+    average = weight(:average, biot, eigenvalue)
+    expect surface.is_near(textbook * x.sin() / x, 1e-10)
+    expect average.is_near(textbook * 3.0 * (x.sin() - x * x.cos()) / x.powi(3), 1e-10)
+    expect surface.low > 0.0 and average.low > 0.0
+    surface_total += surface.low
+    average_total += average.low
+  }
+
+  expect surface_total <= 1.0 and average_total <= 1.0
+}
+
+test "the weights keep their precision at the extremes of the Biot number" {
+  lumped = Series.new(exactly(3e-200))
+  expect lumped.remaining_at(each(Place.all), exactly(1e199)).is_near((-0.9).exp(), 1e-13)
+
+  fixed_surface = Series.new(exactly(1e300))
+  expect fixed_surface.remaining_at(:surface, exactly(1.0)).is_near(0.0, 1e-16)
+  expect fixed_surface.remaining_at(:average, exactly(1.0))
+    .is_near(6.0 / (pi * pi) * (-pi * pi).exp(), 1e-16)
+}
+
+// For a Biot number of 1, the nearest image is all that matters until Fo is about 0.02. These early
+// times are the hard ones, where the terms left out come to many times the first of them.
+test "each place's range contains the exact answer, with few terms or many" {
+  fourier = each(0.00001, 0.0003, 0.003, 0.02)
+  (place, exact) = each(
+    (Place.center, remaining_by_images(fourier)),
+    (Place.average, 1.0 - 3.0 * fourier + 4.0 * fourier * (fourier / pi).sqrt()),
+    (Place.surface, 1.0 - 2.0 * (fourier / pi).sqrt()),
+  )
+  var series = Series.new(exactly(1.0))
+  while series.omitted_decay(exactly(fourier)) > 1e-13 {
+    whole = series.remaining_at(place, exactly(fourier))
+    expect whole.low - 1e-15 <= exact <= whole.high + 1e-15
+    series.add_two_terms()
+  }
+
+  expect series.remaining_at(place, exactly(fourier)).is_near(exact, 1e-11)
+}
