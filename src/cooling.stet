@@ -3,7 +3,7 @@ import ./figures
 import ./interval { Interval, around }
 import ./problem { Positive, Problem, Rejection }
 import ./search
-import ./series { Series }
+import ./series { Place, Series }
 import ./sphere
 
 const min_time_figures = 6
@@ -125,9 +125,9 @@ pub fn estimate(problem: Problem, tolerance: Positive) -> Estimate {
   fail Refusal.tolerance_too_fine(best_error)
 }
 
-// The center's temperature over time, by the terms that have been added so far. A gap is a distance
+// The fruit's temperature over time, by the terms that have been added so far. A gap is a distance
 // from the air temperature, so it's positive whether the fruit cools or warms.
-type Curve {
+pub type Curve {
   series: Series,
   biot: Positive,
   fourier_per_second: Interval,
@@ -146,7 +146,7 @@ spec fn Curve.is_for(self, problem: Problem) -> Bool {
 }
 
 // Each input is widened to contain the decimal that was typed.
-fn Curve.new(problem: Problem) -> Curve {
+pub fn Curve.new(problem: Problem) -> Curve {
   claim if succeeds { result.is_for(problem) }
 
   radius = around(problem.radius)
@@ -204,4 +204,23 @@ fn Curve.estimate_at(self, seconds: F64) -> Estimate {
     // The tolerance is tested against this, and the spec asks it of the terms left out.
     total_error: max(figures.above(miss.magnitude(), error_figures), omitted_error),
   }
+}
+
+// Adds terms until those that are left out come to about `negligible` °C or less, at any place.
+pub fn Curve.refine(edit self, seconds: F64, negligible: F64) {
+  fourier = @fourier_at(seconds)
+  var previous_decay = F64.infinity()
+  loop {
+    decreases previous_decay.ordered_bits()
+
+    decay = @series.omitted_decay(fourier)
+    if @start_gap.high * decay <= negligible or not (decay < previous_decay) { return }
+    previous_decay = decay
+    @series.add_two_terms()
+  }
+}
+
+// Contains the true gap at a place, however few terms there are.
+pub fn Curve.whole_gap_at(self, place: Place, seconds: F64) -> Interval {
+  @start_gap.times(@series.remaining_at(place, @fourier_at(seconds)))
 }

@@ -120,14 +120,16 @@ test "a gap contains the difference of the temperatures as typed" (tenths: u16, 
 }
 
 // Steps the heat equation forward on a unit sphere's shells, with no use of the series. Returns the
-// fraction of the starting difference that remains at the center.
-fn remaining_by_shells(biot: F64, fourier: F64) -> F64 {
+// fraction of the starting difference that remains at a place.
+fn remaining_by_shells(biot: F64, fourier: F64, place: Place = :center) -> F64 {
   shells = 40
   width = 1.0 / F64(shells)
   steps = Int((fourier * 8.0 / (width * width)).ceil())
   var remaining = List.filled(shells + 1, 1.0)
+  var average = 1.0
   for _ in 0..steps {
     var inflow = 0.0
+    average = 0.0
     for i in 0..=shells {
       inner = max(F64(i) - 0.5, 0.0) * width
       outer = min((F64(i) + 0.5) * width, 1.0)
@@ -140,11 +142,16 @@ fn remaining_by_shells(biot: F64, fourier: F64) -> F64 {
       outflow = flux * outer * outer
       volume = (outer.powi(3) - inner.powi(3)) / 3.0
       remaining[i] += (inflow - outflow) / volume * fourier / F64(steps)
+      average += 3.0 * volume * remaining[i]
       inflow = outflow
     }
   }
 
-  remaining[0]
+  match place {
+    :center => remaining[0]
+    :average => average
+    :surface => remaining[shells]
+  }
 }
 
 test "the time agrees with a direct solution of the heat equation" {
@@ -155,4 +162,16 @@ test "the time agrees with a direct solution of the heat equation" {
 
   // The shells are only this accurate.
   expect (2.0 + 28.0 * remaining).is_near(target, 0.02)
+}
+
+test "each place's gap agrees with a direct solution of the heat equation" {
+  transfer_coefficient = each(2.0, 25.0, 400.0)
+  place = each(Place.all)
+  seconds = each(1800.0, 9000.0)
+  var curve = Curve.new(Problem { ..melon, transfer_coefficient })
+  curve.refine(seconds, 1e-6)
+  found = curve.whole_gap_at(place, seconds)
+  biot = transfer_coefficient * 0.08 / 0.6
+  expect found.high - found.low <= 2e-6
+  expect found.low.is_near(28.0 * remaining_by_shells(biot, 1.4e-7 * seconds / 0.0064, place), 0.02)
 }

@@ -15,8 +15,9 @@
 //
 // At the surface, each textbook term is multiplied by sin λ / λ, and for the average by volume, by
 // 3 (sin λ - λ cos λ) / λ³. Either fraction is then the sum of W(n) exp(-λ(n)² Fo), where
+// q = λ² / Bi and
 //
-//     W = 2 / (q + Bi - 1) for the surface,  W = 6 / (q (q + Bi - 1)) for the average,  q = λ² / Bi.
+//     W = 2 / (q + Bi - 1) for the surface,  W = 6 / (q (q + Bi - 1)) for the average.
 //
 // These terms don't alternate, so they need another bound. Every weight W is positive, and they add
 // up to 1, since the whole difference remains at Fo = 0. The eigenvalues rise, so the terms left

@@ -1,0 +1,44 @@
+// The temperature at any place in the fruit, at any time.
+import ./cooling { Curve }
+import ./interval { Interval, around }
+import ./problem { Positive, Problem }
+import ./reading { Decimals, Reading }
+import ./series { Place }
+
+// A temperature can't be worked out closely enough for its decimals.
+pub data Inexact { decimals: Decimals }
+
+// The terms left out are kept under this part of a unit of the last decimal. That's far less than
+// a reading allows, so it's nearly always the nearest one.
+const negligible_units = 1e-6
+
+// It keeps the terms that it has found, since they're slow to find and the same for every time.
+pub type Thermometer {
+  pub readonly problem: Problem,
+  pub readonly decimals: Decimals,
+  curve: Curve,
+}
+
+pub fn Thermometer.new(problem: Problem, tolerance: Positive) -> Thermometer {
+  decimals = reading.decimals_for(tolerance)
+  curve = Curve.new(problem) catch _ { fail Inexact { decimals } }
+  Thermometer { problem, decimals, curve }
+}
+
+// The range contains the true temperature, and the reading is that range, rounded.
+pub data Measurement { range: Interval, reading: Reading }
+
+pub fn Thermometer.measure(edit self, place: Place, seconds: F64) -> Measurement {
+  range = @range_at(place, seconds)
+  rounded = Reading.of(range, @decimals) else fail Inexact { decimals: @decimals }
+  Measurement { range, reading: rounded }
+}
+
+fn Thermometer.range_at(edit self, place: Place, seconds: F64) -> Interval {
+  // The series converges too slowly at time 0 to be used, and isn't needed.
+  if seconds == 0.0 { return around(@problem.start) }
+  @curve.refine(seconds, reading.unit(@decimals) * negligible_units)
+  gap = @curve.whole_gap_at(place, seconds)
+  air = around(@problem.air)
+  if @problem.air < @problem.start { air.plus(gap) } else { air.minus(gap) }
+}
