@@ -23,6 +23,7 @@ Build it with `stet build`, which writes tmp/main. For a melon of 8 cm radius:
 | `--start`, `--air`, `--target` | °C |
 | `--tolerance`, which is 0.01 if it's left out | °C |
 | `--warming`, to warm the fruit and not cool it | It takes no value |
+| `--chart`, to list the fruit's temperatures at that step | whole minutes |
 
 Without `--warming`, air that's warmer than the fruit is refused, since `--start` and `--air` may be
 swapped. With it, air that's colder than the fruit is refused.
@@ -30,6 +31,20 @@ swapped. With it, air that's colder than the fruit is refused.
 It exits with 0 for an answer, 1 if it can't meet the tolerance, and 2 for a bad option, air on the
 wrong side or a target that's never reached. It exits with 1 too for numbers that it can't compute
 with, and with 101 if it can't write its output. The reason goes to standard error.
+
+## The whole fruit
+`--chart N` ends the answer with the center, the average by volume and the surface, every N minutes
+and at the printed time. Its columns are parted by tabs, for pasting into a spreadsheet. It may have
+1,000 rows, counting `end`. For the same melon, with `--chart 120`:
+
+    Temperatures in °C, each within 0.01 °C:
+    Minutes	Center	Average	Surface
+    0	30.00	30.00	30.00
+    120	20.96	12.64	7.95
+    240	10.13	6.44	4.46
+    end	7.00	4.73	3.51
+
+These temperatures have 2 decimals, or more if the tolerance is finer, and are rounded to nearest.
 
 ## What the bounds mean
 At the printed time, the sphere's center has reached the target, and is past it by no more than

@@ -4,9 +4,11 @@ must not panic
 import cli
 import io
 import system
-import ./cooling { Refusal }
+import ./chart { Chart, Minutes, TooLong }
+import ./cooling { Estimate, Refusal }
 import ./problem { Celsius, Direction, Positive, Problem }
 import ./report
+import ./thermometer { Inexact }
 
 // Estimates how long the center of a round fruit takes to reach a target temperature.
 data Options {
@@ -19,6 +21,7 @@ data Options {
   target: Celsius,                 // the temperature for the center to reach, in °C
   tolerance: Positive = 0.01,      // the largest temperature error to accept, in °C
   warming: Bool,                   // warm the fruit, in air that's warmer than it is
+  chart: Minutes?,                 // list the center, average and surface every N whole minutes
 }
 
 Options is cli.Cli
@@ -47,6 +50,17 @@ table exit_code(refusal: Refusal) -> u8 {
 
 fn refuse(code: u8, reason: Str) -> u8 {
   io.report(code, "cooltime: {system.unquoted_line(reason)}")
+}
+
+// What the options ask for after the lines about the center.
+fn Options.extra_lines(self, estimate: Estimate) -> Text {
+  var lines = ""
+  if @chart is some(step) {
+    chart = Chart.new(@problem(), @tolerance, estimate.seconds, step)
+    lines.add("\n\n{report.chart(chart, @tolerance)}")
+  }
+
+  lines
 }
 
 fn main() -> u8 {
@@ -98,6 +112,13 @@ fn main() -> u8 {
     return refuse(exit_code(refusal), report.refusal(problem, options.tolerance, refusal))
   }
 
-  Console.print(report.answer(problem, options.tolerance, estimate))
+  extra_lines = options.extra_lines(estimate) catch e {
+    return match e {
+      TooLong(refused) => refuse(2, report.too_long(refused))
+      Inexact(refused) => refuse(1, report.inexact(refused))
+    }
+  }
+
+  Console.print(report.answer(problem, options.tolerance, estimate) + extra_lines)
   0
 }

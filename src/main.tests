@@ -207,8 +207,62 @@ test "--warming takes no value" with scenarios {
   )
 }
 
-test "the help lists --warming" with scenarios {
+test "the help lists the optional features" with scenarios {
+  option = each("--warming", "--chart N")
   scenarios.run(main, autostart: false, () => {
-    expect run_command("--help").stdout.contains("\n  --warming  ")
+    expect run_command("--help").stdout.contains("\n  {option}  ")
   })
+}
+
+test "a chart of a melon in a hydrocooler" with scenarios {
+  expect_answer(
+    "--transfer-coefficient 600 --air 1 --chart 30",
+    """
+      Time for the center to reach 7 °C: 10772.2 s (2 h 59 min 32.2 s)
+      Biot number: 80
+      Series terms used: 1
+      Error from the terms left out: at most 0.0067 °C
+      Error including rounding: at most 0.0067 °C (tolerance 0.01 °C)
+
+      Temperatures in °C, each within 0.01 °C:
+      Minutes\tCenter\tAverage\tSurface
+      0\t30.00\t30.00\t30.00
+      30\t29.75\t14.58\t1.69
+      60\t25.43\t9.79\t1.38
+      90\t18.98\t6.91\t1.24
+      120\t13.59\t5.03\t1.16
+      150\t9.68\t3.75\t1.11
+      end\t6.99\t2.89\t1.08
+      """,
+  )
+}
+
+test "a chart of more than 1,000 rows is refused" with scenarios {
+  expect_refusal(
+    "--radius 8 --chart 60",
+    2,
+    "--chart 60 would have more than 1,000 rows: give it more minutes",
+  )
+}
+
+test "--chart takes whole minutes, 1 or more, and that's checked first" with scenarios {
+  (minutes, message) = each(
+    ("0", "--chart: has to be 1 minute or more"),
+    ("-5", "--chart: has to be 1 minute or more"),
+    ("1.5", "--chart has to be an integer"),
+  )
+  expect_refusal("--warming --chart {minutes}", 2, "{message} (see --help)")
+}
+
+test "a chart that can't be worked out to the tolerance is refused" with scenarios {
+  expect_refusal(
+    "--tolerance 2e-13 --chart 60",
+    1,
+    "can't work out the fruit's temperatures closely enough to show 13 decimals",
+  )
+}
+
+test "the center's refusals come before the chart's" with scenarios {
+  refused = each(Refused.all)
+  expect_refusal("--tolerance 2e-13 --chart 1 {refused.options}", refused.code, refused.message)
 }

@@ -1,7 +1,9 @@
 // The words that the operator reads.
+import ./chart { Chart, Temperatures, TooLong, max_rows }
 import ./cooling { Estimate, Refusal }
 import ./figures
 import ./problem { Direction, Problem, Rejection }
+import ./thermometer { Inexact }
 
 pub fn answer(problem: Problem, tolerance: F64, estimate: Estimate) -> Text {
   """
@@ -40,6 +42,22 @@ fn clock_parts(seconds: F64) -> (Int, Int, Int)? {
   if not (60.0 < seconds <= 60e9) { return none }
   whole = Int(seconds.floor())
   (whole / 3600, whole / 60 % 60, whole % 60)
+}
+
+pub fn chart(shown: Chart, tolerance: F64) -> Text {
+  var text = "Temperatures in °C, each within {tolerance} °C:\nMinutes\tCenter\tAverage\tSurface\n"
+  for index, row in shown.rows { text.add("{i128(index) * shown.step}\t{columns(row)}\n") }
+  text + "end\t{columns(shown.end)}"
+}
+
+fn columns(row: Temperatures) -> Text { "{row.center}\t{row.average}\t{row.surface}" }
+
+pub fn too_long(refused: TooLong) -> Text {
+  "--chart {refused.step} would have more than {max_rows.with_commas()} rows: give it more minutes"
+}
+
+pub fn inexact(refused: Inexact) -> Text {
+  "can't work out the fruit's temperatures closely enough to show {refused.decimals} decimals"
 }
 
 // Why a problem that goes against this direction is refused.
