@@ -23,19 +23,27 @@ Build it with `stet build`, which writes tmp/main. For a melon of 8 cm radius:
 | `--start`, `--air`, `--target` | °C |
 | `--tolerance`, which is 0.01 if it's left out | °C |
 | `--warming`, to warm the fruit and not cool it | It takes no value |
+| `--surface-limit`, the coldest that the surface may get, or with `--warming` the warmest | °C |
 | `--chart`, to list the fruit's temperatures at that step | whole minutes |
 
 Without `--warming`, air that's warmer than the fruit is refused, since `--start` and `--air` may be
 swapped. With it, air that's colder than the fruit is refused.
 
-It exits with 0 for an answer, 1 if it can't meet the tolerance, and 2 for a bad option, air on the
-wrong side or a target that's never reached. It exits with 1 too for numbers that it can't compute
-with, and with 101 if it can't write its output. The reason goes to standard error.
+It exits with 0 for an answer, 1 if it can't meet the tolerance, and 2 for a bad option, air or a
+limit on the wrong side, a target that's never reached or a chart that's too long. It exits with 3
+if the surface would pass its limit, with 1 too for numbers that it can't compute with, and with 101
+if it can't write its output. The reason goes to standard error.
 
 ## The whole fruit
+`--surface-limit T` only gives a time if the surface hasn't passed T by then. T has to be colder than
+the target, or with `--warming` warmer. With `--air -4.1 --surface-limit -0.8`, the melon's answer
+gains this line:
+
+    Surface at that time: -0.74 °C (limit -0.8 °C)
+
 `--chart N` ends the answer with the center, the average by volume and the surface, every N minutes
 and at the printed time. Its columns are parted by tabs, for pasting into a spreadsheet. It may have
-1,000 rows, counting `end`. For the same melon, with `--chart 120`:
+1,000 rows, counting `end`. For the melon in air at 2 °C, with `--chart 120`:
 
     Temperatures in °C, each within 0.01 °C:
     Minutes	Center	Average	Surface

@@ -6,6 +6,7 @@ import io
 import system
 import ./chart { Chart, Minutes, TooLong }
 import ./cooling { Estimate, Refusal }
+import ./limit { Limit, Passed, WrongSide }
 import ./problem { Celsius, Direction, Positive, Problem }
 import ./report
 import ./thermometer { Inexact }
@@ -21,6 +22,7 @@ data Options {
   target: Celsius,                 // the temperature for the center to reach, in °C
   tolerance: Positive = 0.01,      // the largest temperature error to accept, in °C
   warming: Bool,                   // warm the fruit, in air that's warmer than it is
+  surface_limit: Celsius?,         // the coldest (or warmest) that the surface may get, in °C
   chart: Minutes?,                 // list the center, average and surface every N whole minutes
 }
 
@@ -55,6 +57,12 @@ fn refuse(code: u8, reason: Str) -> u8 {
 // What the options ask for after the lines about the center.
 fn Options.extra_lines(self, estimate: Estimate) -> Text {
   var lines = ""
+  if @surface_limit is some(temperature) {
+    limit = Limit { temperature, direction: @direction() }
+    surface = limit.check(@problem(), @tolerance, estimate.seconds)
+    lines.add("\n{report.surface(surface, limit)}")
+  }
+
   if @chart is some(step) {
     chart = Chart.new(@problem(), @tolerance, estimate.seconds, step)
     lines.add("\n\n{report.chart(chart, @tolerance)}")
@@ -114,6 +122,8 @@ fn main() -> u8 {
 
   extra_lines = options.extra_lines(estimate) catch e {
     return match e {
+      WrongSide(refused) => refuse(2, report.wrong_limit(problem, refused))
+      Passed(refused) => refuse(3, report.passed(refused))
       TooLong(refused) => refuse(2, report.too_long(refused))
       Inexact(refused) => refuse(1, report.inexact(refused))
     }

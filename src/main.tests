@@ -208,7 +208,7 @@ test "--warming takes no value" with scenarios {
 }
 
 test "the help lists the optional features" with scenarios {
-  option = each("--warming", "--chart N")
+  option = each("--warming", "--surface-limit N", "--chart N")
   scenarios.run(main, autostart: false, () => {
     expect run_command("--help").stdout.contains("\n  {option}  ")
   })
@@ -254,15 +254,122 @@ test "--chart takes whole minutes, 1 or more, and that's checked first" with sce
   expect_refusal("--warming --chart {minutes}", 2, "{message} (see --help)")
 }
 
-test "a chart that can't be worked out to the tolerance is refused" with scenarios {
+test "temperatures that can't be worked out to the tolerance are refused" with scenarios {
+  (options, decimals) = each(
+    ("--tolerance 2e-13 --chart 60", 13),
+    ("--start 3e15 --air 1e15 --target 2e15 --tolerance 1e10 --surface-limit 0", 2),
+  )
   expect_refusal(
-    "--tolerance 2e-13 --chart 60",
+    options,
     1,
-    "can't work out the fruit's temperatures closely enough to show 13 decimals",
+    "can't work out the fruit's temperatures closely enough to show {decimals} decimals",
   )
 }
 
 test "the center's refusals come before the chart's" with scenarios {
   refused = each(Refused.all)
   expect_refusal("--tolerance 2e-13 --chart 1 {refused.options}", refused.code, refused.message)
+}
+
+test "a surface limit that's kept" with scenarios {
+  expect_answer(
+    "--air -4.1 --surface-limit -0.8",
+    """
+      Time for the center to reach 7 °C: 13446.5 s (3 h 44 min 6.5 s)
+      Biot number: 3.333
+      Series terms used: 3
+      Error from the terms left out: at most 1.9e-15 °C
+      Error including rounding: at most 0.00011 °C (tolerance 0.01 °C)
+      Surface at that time: -0.74 °C (limit -0.8 °C)
+      """,
+  )
+}
+
+test "a surface limit that's passed is refused, before the chart's length" with scenarios {
+  expect_refusal(
+    "--air -5 --surface-limit -0.8 {each("--radius 0.08", "--diffusivity 1.4e-9 --chart 1")}",
+    3,
+    "can't keep the surface limit of -0.8 °C: the surface would be at -1.37 °C when the center is "
+      + "ready",
+  )
+}
+
+const mango = "--radius 0.04 --conductivity 0.55 --transfer-coefficient 60 --start 25 --target 43 "
+  + "--tolerance 0.005 --warming --surface-limit 46.5 --chart 20"
+
+test "a limit and a chart for a mango in hot water" with scenarios {
+  expect_answer(
+    "{mango} --air 47",
+    """
+      Time for the center to reach 43 °C: 4131.06 s (1 h 8 min 51.06 s)
+      Biot number: 4.364
+      Series terms used: 1
+      Error from the terms left out: at most 0.0012 °C
+      Error including rounding: at most 0.0013 °C (tolerance 0.005 °C)
+      Surface at that time: 46.046 °C (limit 46.5 °C)
+
+      Temperatures in °C, each within 0.005 °C:
+      Minutes\tCenter\tAverage\tSurface
+      0\t25.000\t25.000\t25.000
+      20\t28.574\t36.949\t42.004
+      40\t36.757\t41.844\t44.524
+      60\t41.654\t44.331\t45.723
+      end\t43.001\t45.005\t46.046
+      """,
+  )
+}
+
+test "water that would scald the mango is refused" with scenarios {
+  expect_refusal(
+    "{mango} --air 50",
+    3,
+    "can't keep the surface limit of 46.5 °C: the surface would be at 48.327 °C when the center is "
+      + "ready",
+  )
+}
+
+test "at 0 s the chart has only its end, and zero has no minus sign" with scenarios {
+  expect_answer(
+    "--start -0.004 --air -1 --target -0.004 --surface-limit -1 --chart 15",
+    """
+      Time for the center to reach -0.004 °C: 0 s
+      Biot number: 3.333
+      Series terms used: 0
+      Error from the terms left out: at most 0 °C
+      Error including rounding: at most 0 °C (tolerance 0.01 °C)
+      Surface at that time: 0.00 °C (limit -1 °C)
+
+      Temperatures in °C, each within 0.01 °C:
+      Minutes\tCenter\tAverage\tSurface
+      end\t0.00\t0.00\t0.00
+      """,
+  )
+}
+
+test "a limit has to be beyond the target, whatever the chart's length" with scenarios {
+  (options, limit, side) = each(
+    ("--start 30 --air 2", 7, "colder"),
+    ("--start 30 --air 2", 8, "colder"),
+    ("--start 2 --air 30 --warming", 7, "warmer"),
+    ("--start 2 --air 30 --warming", 6, "warmer"),
+  )
+  expect_refusal(
+    "{options} --surface-limit {limit} {each("--radius 0.08", "--radius 8 --chart 1")}",
+    2,
+    "--surface-limit, {limit} °C, has to be {side} than the target, 7 °C, since the surface gets "
+      + "there before the center",
+  )
+}
+
+test "the limit's own value is checked first, like any temperature" with scenarios {
+  (limit, message) = each(
+    ("-274", "--surface-limit: can't be below absolute zero, -273.15 °C"),
+    ("nan", "--surface-limit has to be a number, such as 0.5 or 1e-8"),
+  )
+  expect_refusal("--warming --surface-limit {limit}", 2, "{message} (see --help)")
+}
+
+test "the center's refusals come before the limit's" with scenarios {
+  refused = each(Refused.all)
+  expect_refusal("--surface-limit {each(5, 40)} {refused.options}", refused.code, refused.message)
 }

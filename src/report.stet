@@ -2,7 +2,9 @@
 import ./chart { Chart, Temperatures, TooLong, max_rows }
 import ./cooling { Estimate, Refusal }
 import ./figures
+import ./limit { Limit, Passed, WrongSide }
 import ./problem { Direction, Problem, Rejection }
+import ./reading { Reading }
 import ./thermometer { Inexact }
 
 pub fn answer(problem: Problem, tolerance: F64, estimate: Estimate) -> Text {
@@ -42,6 +44,21 @@ fn clock_parts(seconds: F64) -> (Int, Int, Int)? {
   if not (60.0 < seconds <= 60e9) { return none }
   whole = Int(seconds.floor())
   (whole / 3600, whole / 60 % 60, whole % 60)
+}
+
+pub fn surface(temperature: Reading, kept: Limit) -> Text {
+  "Surface at that time: {temperature} °C (limit {kept.temperature} °C)"
+}
+
+pub fn wrong_limit(problem: Problem, refused: WrongSide) -> Text {
+  side = if refused.limit.direction == :cooling { "colder" } else { "warmer" }
+  "--surface-limit, {refused.limit.temperature} °C, has to be {side} than the target, "
+    + "{problem.target} °C, since the surface gets there before the center"
+}
+
+pub fn passed(refused: Passed) -> Text {
+  "can't keep the surface limit of {refused.limit.temperature} °C: the surface would be at "
+    + "{refused.surface} °C when the center is ready"
 }
 
 pub fn chart(shown: Chart, tolerance: F64) -> Text {
