@@ -53,8 +53,11 @@
 - That reason gives the surface's temperature and the limit. It suggests air in whole tenths of a
   degree, with which the same command, less any chart, gets a time, and with a tenth colder (with
   `--warming`, warmer) doesn't. If no such air is found, it says so.
-- `--chart` takes whole minutes, 1 or more. It has a row for each multiple strictly before the
-  printed time, and then `end`. More than 1,000 rows, counting `end`, exits with 2 and names it.
+- The wait jumps where the center takes more terms, so more than one air can fit that description.
+  Any of them may be suggested, even one that's a little harsher than the air that was refused.
+- `--chart` takes whole minutes, 1 or more, read as a 64-bit integer. It has a row for each multiple
+  strictly before the printed time, and then `end`. More than 1,000 rows, counting `end`, exits with
+  2 and names it.
 - The temperatures in the chart and the surface line have 2 decimals, or the fewest more that make
   a unit of the last no larger than the tolerance. They're rounded to nearest, though within a
   hundredth of that unit of halfway either neighbor may be shown. Zero has no minus sign. If they

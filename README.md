@@ -41,6 +41,11 @@ gains this line:
 
     Surface at that time: -0.74 °C (limit -0.8 °C)
 
+In air at -5 °C it's refused, and the reason suggests air in whole tenths of a degree. That air gets
+a time, and air that's a tenth colder (with `--warming`, warmer) doesn't:
+
+    cooltime: can't keep the surface limit of -0.8 °C: the surface would be at -1.37 °C when the center is ready. To keep it, use --air -4.1
+
 `--chart N` ends the answer with the center, the average by volume and the surface, every N minutes
 and at the printed time. Its columns are parted by tabs, for pasting into a spreadsheet. It may have
 1,000 rows, counting `end`. For the melon in air at 2 °C, with `--chart 120`:

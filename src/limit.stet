@@ -1,4 +1,5 @@
-// Holds the fruit's surface to the operator's limit.
+// Holds the fruit's surface to the operator's limit, and finds air that keeps it.
+import ./cooling
 import ./interval { Interval, around }
 import ./problem { Celsius, Direction, Positive, Problem }
 import ./reading { Reading }
@@ -49,4 +50,50 @@ fn Limit.verdict(self, air: F64, surface: Interval, unit: F64) -> Verdict {
   }
 
   if most_to_spare < unit / 100.0 { :passed } else { :unclear }
+}
+
+// A float this many tenths from zero can't hold two decimals, so no such air gets a time.
+const max_tenths = 100_000_000_000_000_000
+
+// Air in whole tenths of a degree that gets a time, where air that's a tenth harsher doesn't.
+pub fn Limit.suggested_air(self, problem: Problem, tolerance: Positive) -> F64? {
+  given = try @tenths(problem.air)
+  var harsh = given, mild = (try @tenths(@temperature)) + 1
+
+  // The time can overshoot by as much as the tolerance allows, and unevenly. So once in a while,
+  // air that's a little harsher than what was refused does keep the limit.
+  if @gives_time(problem, tolerance, @air(given)) {
+    harsh = -max_tenths
+    mild = given
+  }
+
+  while mild - harsh > 1 {
+    middle = harsh + (mild - harsh) / 2
+    if @gives_time(problem, tolerance, @air(middle)) { mild = middle } else { harsh = middle }
+  }
+
+  // The search takes its first ends on trust.
+  if not @gives_time(problem, tolerance, @air(mild)) { return none }
+  if @gives_time(problem, tolerance, @air(mild - 1)) { return none }
+  @air(mild)
+}
+
+// Whole tenths of a degree, counted so that more is milder, and rounded toward the harsher.
+fn Limit.tenths(self, temperature: F64) -> Int? {
+  signed = if @direction == :cooling { temperature } else { -temperature }
+  (signed * 10.0).floor().to_int(-max_tenths, max_tenths)
+}
+
+// The float that those tenths are read as when they're typed.
+fn Limit.air(self, tenths: Int) -> F64 {
+  F64.from_decimal(if @direction == :cooling { tenths } else { -tenths }, -1)
+}
+
+// Whether the command would give a time with this air, and no chart.
+fn Limit.gives_time(self, problem: Problem, tolerance: Positive, air: F64) -> Bool {
+  changed = Problem { ..problem, air: Celsius.of(air) else return false }
+  if changed.goes_against(@direction) { return false }
+  estimate = cooling.estimate(changed, tolerance) catch _ { return false }
+  _ = @check(changed, tolerance, estimate.seconds) catch _ { return false }
+  true
 }

@@ -290,7 +290,7 @@ test "a surface limit that's passed is refused, before the chart's length" with 
     "--air -5 --surface-limit -0.8 {each("--radius 0.08", "--diffusivity 1.4e-9 --chart 1")}",
     3,
     "can't keep the surface limit of -0.8 °C: the surface would be at -1.37 °C when the center is "
-      + "ready",
+      + "ready. To keep it, use --air -4.1",
   )
 }
 
@@ -324,7 +324,7 @@ test "water that would scald the mango is refused" with scenarios {
     "{mango} --air 50",
     3,
     "can't keep the surface limit of 46.5 °C: the surface would be at 48.327 °C when the center is "
-      + "ready",
+      + "ready. To keep it, use --air 47.5",
   )
 }
 
@@ -372,4 +372,32 @@ test "the limit's own value is checked first, like any temperature" with scenari
 test "the center's refusals come before the limit's" with scenarios {
   refused = each(Refused.all)
   expect_refusal("--surface-limit {each(5, 40)} {refused.options}", refused.code, refused.message)
+}
+
+test "the air that's suggested gets a time, and a tenth harsher doesn't" with scenarios {
+  (options, suggested, harsher) = each(
+    ("--air -5 --surface-limit -0.8", "-4.1", "-4.2"),
+    ("--air -273.15 --surface-limit -0.8", "-4.1", "-4.2"),
+    ("--air -4.19 --surface-limit -0.8", "-4.1", "-4.2"),
+    ("--air -5 --surface-limit 0 --transfer-coefficient 1e9", "0.0", "-0.1"),
+    ("--air -5 --surface-limit 6.91", "6.9", "6.8"),
+
+    // At -39.5 °C the center takes two more terms, which shorten the time and spare the surface.
+    ("--air -39.41 --surface-limit -24.95 --tolerance 1", "-39.5", "-39.6"),
+    ("{mango} --air 1e9 --chart 1000", "47.5", "47.6"),
+  )
+  scenarios.run(main, autostart: false, () => {
+    expect run_command("{melon} {options}").stderr.ends_with(" use --air {suggested}\n")
+    expect run_command("{melon} {options} --air {suggested}").exit_code == 0
+    expect run_command("{melon} {options} --air {harsher}").exit_code == 3
+  })
+}
+
+test "the reason says when no air is found" with scenarios {
+  expect_refusal(
+    "--air -5 --surface-limit 6.99",
+    3,
+    "can't keep the surface limit of 6.99 °C: the surface would be at -1.37 °C when the center is "
+      + "ready. No air in whole tenths of a degree was found that keeps it",
+  )
 }

@@ -56,9 +56,15 @@ pub fn wrong_limit(problem: Problem, refused: WrongSide) -> Text {
     + "{problem.target} °C, since the surface gets there before the center"
 }
 
-pub fn passed(refused: Passed) -> Text {
+pub fn passed(refused: Passed, suggested_air: F64?) -> Text {
+  advice = if suggested_air is some(air) {
+    "To keep it, use --air {air.to_fixed(1)}"
+  } else {
+    "No air in whole tenths of a degree was found that keeps it"
+  }
+
   "can't keep the surface limit of {refused.limit.temperature} °C: the surface would be at "
-    + "{refused.surface} °C when the center is ready"
+    + "{refused.surface} °C when the center is ready. {advice}"
 }
 
 pub fn chart(shown: Chart, tolerance: F64) -> Text {
