@@ -13,9 +13,32 @@ POSITIVE += ["1"] * len(POSITIVE)
 CELSIUS = ["-273.15", "-5e-324", "0", "5e-324", "1e-320", "1e-300", "1", "1.0000000000000002"]
 CELSIUS += ["30", "1e300", "1.7976931348623157e308"]
 NAMES = ["radius", "conductivity", "diffusivity", "transfer-coefficient", "tolerance"]
+MINUTES = ["1", "1000000", "9223372036854775807"]
 
-rng = random.Random(1)
-codes = set()
+
+def run(options):
+    result = subprocess.run(
+        [os.environ["PROGRAM"], *options], capture_output=True, encoding="utf-8", timeout=10
+    )
+    assert not re.search("NaN|Infinity", result.stdout + result.stderr), result
+    return result
+
+
+def check_whole_fruit(options, answer, rng):
+    """Adds a limit or a chart to a command that has an answer, and returns the exit code."""
+    limit, chart = f"--surface-limit={rng.choice(CELSIUS)}", f"--chart={rng.choice(MINUTES)}"
+    result = run(options + rng.choice([[limit], [chart], [limit, chart]]))
+    if result.returncode == 0:
+        assert result.stdout.startswith(answer) and not result.stderr, result
+    else:
+        reason = {1: "can't work out", 2: "--(surface-limit|chart)", 3: "can't keep"}
+        assert re.fullmatch(f"cooltime: {reason[result.returncode]}.*\n", result.stderr), result
+        assert not result.stdout, result
+    return result.returncode
+
+
+rng, whole_fruit_rng = random.Random(1), random.Random(2)
+codes, whole_fruit_codes = set(), set()
 for _ in range(1000):
     # The target is always in range, so none of these may be rejected.
     air, target, start = sorted(rng.sample(CELSIUS, 3), key=float, reverse=rng.random() < 0.5)
@@ -23,15 +46,14 @@ for _ in range(1000):
     options += [f"--start={start}", f"--air={air}", f"--target={target}"]
     if float(air) > float(start):
         options.append("--warming")
-    result = subprocess.run(
-        [os.environ["PROGRAM"], *options], capture_output=True, encoding="utf-8", timeout=10
-    )
+    result = run(options)
     if result.returncode == 0:
         assert result.stdout.startswith("Time for") and not result.stderr, result
+        for _ in range(5):
+            whole_fruit_codes.add(check_whole_fruit(options, result.stdout, whole_fruit_rng))
     else:
         assert result.returncode == 1 and not result.stdout, result
         assert re.fullmatch(r"cooltime: can't .*\n", result.stderr), result
-    assert not re.search("NaN|Infinity", result.stdout + result.stderr), result
     codes.add(result.returncode)
 
-assert codes == {0, 1}
+assert codes == {0, 1} and whole_fruit_codes == {0, 1, 2, 3}

@@ -128,4 +128,5 @@ def main():
         check_finest_answer(case)
 
 
-main()
+if __name__ == "__main__":
+    main()
