@@ -135,7 +135,7 @@ pub type Curve {
   target_gap: Interval,
 }
 
-spec fn Curve.is_for(self, problem: Problem) -> Bool {
+pub spec fn Curve.is_for(self, problem: Problem) -> Bool {
   identical(@series.biot, sphere.biot(problem))
     and @biot == sphere.biot(problem).low
     and identical(@start_gap, sphere.gap(problem, problem.start))
@@ -208,6 +208,11 @@ fn Curve.estimate_at(self, seconds: F64) -> Estimate {
 
 // Adds terms until those that are left out come to about `negligible` °C or less, at any place.
 pub fn Curve.refine(edit self, seconds: F64, negligible: F64) {
+  claim terminates
+  claim every problem: Problem {
+    if (old self).is_for(problem) { @is_for(problem) }
+  }
+
   fourier = @fourier_at(seconds)
   var previous_decay = F64.infinity()
   loop {
@@ -219,6 +224,8 @@ pub fn Curve.refine(edit self, seconds: F64, negligible: F64) {
     @series.add_two_terms()
   }
 }
+
+pub spec fn Curve.term_count(self) -> Size { @series.term_count() }
 
 // Contains the true gap at a place, however few terms there are.
 pub fn Curve.whole_gap_at(self, place: Place, seconds: F64) -> Interval {

@@ -3,6 +3,7 @@ import ./cooling
 import ./interval { Interval, around }
 import ./problem { Celsius, Direction, Positive, Problem }
 import ./reading { Reading }
+import ./sphere
 import ./thermometer { Inexact, Thermometer }
 
 // The coldest that the surface may get when it's cooled, or the warmest when it's warmed.
@@ -16,6 +17,31 @@ pub data Passed { limit: Limit, surface: Reading }
 // The surface's temperature at that time, if it keeps the limit. The surface only moves toward the
 // air temperature, so it has then kept the limit at every earlier time too.
 pub fn Limit.check(self, problem: Problem, tolerance: Positive, seconds: F64) -> Reading {
+  claim terminates
+  claim if succeeds {
+    sphere.surface_keeps(problem, seconds, @temperature, @direction == :warming)
+  }
+
+  // The temperature is the surface's, in an answer or in a reason.
+  claim if succeeds {
+    sphere.is_shown_by(problem, tolerance, :surface, seconds, result)
+  }
+
+  claim if fails Passed(refused) {
+    identical(refused.limit, self)
+      and sphere.is_shown_by(problem, tolerance, :surface, seconds, refused.surface)
+  }
+
+  claim (fails WrongSide(_)) == match @direction {
+    :cooling => @temperature >= problem.target
+    :warming => @temperature <= problem.target
+  }
+
+  // A limit at or beyond the air temperature is never said to be passed.
+  claim if fails Passed(_) {
+    if @direction == :warming { @temperature < problem.air } else { @temperature > problem.air }
+  }
+
   if not @is_beyond(problem.target) { fail WrongSide { limit: self } }
   var thermometer = Thermometer.new(problem, tolerance)
   surface = thermometer.measure(:surface, seconds)
@@ -55,8 +81,19 @@ fn Limit.verdict(self, air: F64, surface: Interval, unit: F64) -> Verdict {
 // A float this many tenths from zero can't hold two decimals, so no such air gets a time.
 const max_tenths = 100_000_000_000_000_000
 
+// The search may step just past either end.
+type Tenths = Int where -max_tenths - 1 <= it <= max_tenths + 1
+
 // Air in whole tenths of a degree that gets a time, where air that's a tenth harsher doesn't.
 pub fn Limit.suggested_air(self, problem: Problem, tolerance: Positive) -> F64? {
+  claim terminates
+  claim if result is some(air) { @is_kept_in(air, problem, tolerance) }
+  claim if result is some(air) {
+    any tenths in -max_tenths..=max_tenths + 1 {
+      identical(air, @air(tenths)) and not @gives_time(problem, tolerance, @air(tenths - 1))
+    }
+  }
+
   given = try @tenths(problem.air)
   var harsh = given, mild = (try @tenths(@temperature)) + 1
 
@@ -68,6 +105,8 @@ pub fn Limit.suggested_air(self, problem: Problem, tolerance: Positive) -> F64? 
   }
 
   while mild - harsh > 1 {
+    invariant -max_tenths <= harsh and -max_tenths <= mild <= max_tenths + 1
+
     middle = harsh + (mild - harsh) / 2
     if @gives_time(problem, tolerance, @air(middle)) { mild = middle } else { harsh = middle }
   }
@@ -85,12 +124,27 @@ fn Limit.tenths(self, temperature: F64) -> Int? {
 }
 
 // The float that those tenths are read as when they're typed.
-fn Limit.air(self, tenths: Int) -> F64 {
+fn Limit.air(self, tenths: Tenths) -> F64 {
   F64.from_decimal(if @direction == :cooling { tenths } else { -tenths }, -1)
+}
+
+// With this air, the center gets a time, by which the surface hasn't passed the limit.
+pub spec fn Limit.is_kept_in(self, air: F64, problem: Problem, tolerance: Positive) -> Bool {
+  Celsius.of(air) is some(valid)
+    and not Problem { ..problem, air: valid }.goes_against(@direction)
+    and cooling.estimate(Problem { ..problem, air: valid }, tolerance) returns found
+    and sphere.surface_keeps(
+      Problem { ..problem, air: valid },
+      found.seconds,
+      @temperature,
+      @direction == :warming,
+    )
 }
 
 // Whether the command would give a time with this air, and no chart.
 fn Limit.gives_time(self, problem: Problem, tolerance: Positive, air: F64) -> Bool {
+  claim if result { @is_kept_in(air, problem, tolerance) }
+
   changed = Problem { ..problem, air: Celsius.of(air) else return false }
   if changed.goes_against(@direction) { return false }
   estimate = cooling.estimate(changed, tolerance) catch _ { return false }

@@ -9,6 +9,7 @@ import ./cooling { Estimate, Refusal }
 import ./limit { Limit, Passed, WrongSide }
 import ./problem { Celsius, Direction, Positive, Problem }
 import ./report
+import ./sphere
 import ./thermometer { Inexact }
 
 // Estimates how long the center of a round fruit takes to reach a target temperature.
@@ -56,6 +57,21 @@ fn refuse(code: u8, reason: Str) -> u8 {
 
 // What the options ask for after the lines about the center.
 fn Options.extra_lines(self, estimate: Estimate) -> Text {
+  claim if @surface_limit is none and @chart is none { succeeds and result == "" }
+  claim if succeeds and @surface_limit is some(temperature) {
+    sphere.surface_keeps(@problem(), estimate.seconds, temperature, @warming)
+  }
+
+  claim before report.surface(shown, _) {
+    sphere.is_shown_by(@problem(), @tolerance, :surface, estimate.seconds, shown)
+  }
+
+  claim before report.chart(shown, tolerance) {
+    @chart == shown.step
+      and tolerance == @tolerance
+      and shown.is_for(@problem(), @tolerance, estimate.seconds)
+  }
+
   var lines = ""
   if @surface_limit is some(temperature) {
     limit = Limit { temperature, direction: @direction() }
@@ -72,17 +88,40 @@ fn Options.extra_lines(self, estimate: Estimate) -> Text {
 }
 
 fn main() -> u8 {
-  // An answer is only printed for an estimate that succeeded, and it's that estimate's answer.
+  // An answer is only printed for an estimate that succeeded, for the options that were read. It's
+  // that estimate's answer, and then the extra lines for it. The surface has kept any limit.
   claim before Console.print(text) {
-    any cooling.estimate(asked, tolerance) returned found {
-      text == report.answer(asked, tolerance, found)
+    any cli.read<Options> returned given {
+      any cooling.estimate(asked, tolerance) returned found {
+        identical(asked, given.problem())
+          and tolerance == given.tolerance
+          and given.extra_lines(found) returns extra
+          and text == report.answer(asked, tolerance, found) + extra
+          and if given.surface_limit is some(temperature) {
+            sphere.surface_keeps(asked, found.seconds, temperature, given.warming)
+          }
+      }
     }
   }
 
-  // The estimate is for the options that were read.
+  // Every estimate is for the options that were read, until a refusal asks for better air.
   claim before cooling.estimate(asked, tolerance) {
-    any cli.read<Options> returned given {
+    Options.extra_lines failed _ or any cli.read<Options> returned given {
       identical(asked, given.problem()) and tolerance == given.tolerance
+    }
+  }
+
+  // Air that's suggested keeps the limit that was given.
+  claim before report.passed(_, suggested) {
+    any cli.read<Options> returned given {
+      given.surface_limit is some(temperature)
+        and if suggested is some(air) {
+          Limit { temperature, direction: given.direction() }.is_kept_in(
+            air,
+            given.problem(),
+            given.tolerance,
+          )
+        }
     }
   }
 
@@ -107,9 +146,10 @@ fn main() -> u8 {
     }
   }
 
-  // The options are always read, and an estimate that succeeds is always printed.
+  // The options are always read, and an estimate that succeeds is always printed, unless the limit
+  // or the chart is refused.
   claim cli.read<Options> called
-  claim after cooling.estimate returned _ { Console.print called }
+  claim not (cooling.estimate returned _) or Console.print called or Options.extra_lines failed _
 
   options = cli.read<Options>("cooltime") catch e { return cli.report(e) }
   problem = options.problem()

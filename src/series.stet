@@ -53,6 +53,31 @@ pub spec fn partial_sum(biot: Interval, fourier: Interval, from: Size, count: Si
   later.plus(if from % 2 == 0 { size } else { size.negated() })
 }
 
+// For claims: the surface's or the average's terms whose indexes are in from..count, and the bound
+// on all that follow them.
+pub spec fn weighted_sum(
+  place: Place,
+  biot: Interval,
+  fourier: Interval,
+  from: Size,
+  count: Size,
+) -> Interval {
+  decreases count - from
+
+  eigenvalue = term(biot, from).eigenvalue
+  decay = eigenvalue.squared().times(fourier).negated().exp()
+  if from >= count { return between(0.0, decay.magnitude()) }
+  weighted_sum(place, biot, fourier, from + 1, count)
+    .plus(weight(place, biot, eigenvalue).times(decay))
+}
+
+// For claims: an odd count of terms, and the bound on the rest.
+pub spec fn whole_sum(place: Place, biot: Interval, fourier: Interval, count: Size) -> Interval {
+  if place != :center { return weighted_sum(place, biot, fourier, 0, count) }
+  omitted = between(-term_size(biot, fourier, count).magnitude(), 0.0)
+  partial_sum(biot, fourier, 0, count).plus(omitted)
+}
+
 // The first terms of the series. The last one held is the first one left out of the sum. The count
 // that's summed is always odd, so the sum is never below the whole series.
 pub type Series { pub readonly biot: Interval, terms: List<Term> }
@@ -103,9 +128,13 @@ pub fn Series.omitted_decay(self, fourier: Interval) -> F64 {
 
 // Contains the sum of the whole series for a place, including the terms left out.
 pub fn Series.remaining_at(self, place: Place, fourier: Interval) -> Interval {
+  claim identical(result, whole_sum(place, @biot, fourier, @term_count()))
+
   if place == :center { return @sum_at(fourier).plus(@omitted_at(fourier)) }
   var sum = between(0.0, @omitted_decay(fourier))
   for index in reverse 0..@term_count() {
+    invariant identical(sum, weighted_sum(place, @biot, fourier, index, @term_count()))
+
     held = @terms[index]
     sum = sum.plus(weight(place, @biot, held.eigenvalue).times(held.decay_at(fourier)))
   }
@@ -113,10 +142,9 @@ pub fn Series.remaining_at(self, place: Place, fourier: Interval) -> Interval {
   sum
 }
 
-// W above. Nothing in it squares the Biot number, which could overflow.
+// W above, for the surface or else the average. Nothing in it squares the Biot number, which could
+// overflow.
 fn weight(place: Place, biot: Interval, eigenvalue: Interval) -> Interval {
-  require place != :center
-
   q = eigenvalue.squared().over(biot)
   divisor = q.plus(biot.minus(exactly(1.0)))
   if place == :surface { exactly(2.0).over(divisor) } else { exactly(6.0).over(q.times(divisor)) }

@@ -5,7 +5,8 @@ part proofs/sphere
 
 import ./interval { Interval, around, between }
 import ./problem { Positive, Problem }
-import ./series
+import ./reading { Reading }
+import ./series { Place }
 
 pub spec fn biot(problem: Problem) -> Interval {
   around(problem.transfer_coefficient)
@@ -73,5 +74,39 @@ pub spec fn is_within(problem: Problem, seconds: F64, count: Size, tolerance: F6
         }
       }
     }
+  }
+}
+
+// The temperature at a place, by the first `count` terms and the bound on the rest.
+pub spec fn temperature(problem: Problem, place: Place, seconds: F64, count: Size) -> Interval {
+  if seconds == 0.0 { return around(problem.start) }
+  left = gap(problem, problem.start)
+    .times(series.whole_sum(place, biot(problem), fourier(problem, seconds), count))
+  if problem.air < problem.start {
+    around(problem.air).plus(left)
+  } else {
+    around(problem.air).minus(left)
+  }
+}
+
+// The reading has the tolerance's decimals, and is the temperature at that place and time, rounded.
+pub spec fn is_shown_by(
+  problem: Problem,
+  tolerance: Positive,
+  place: Place,
+  seconds: F64,
+  shown: Reading,
+) -> Bool {
+  shown.decimals == reading.decimals_for(tolerance) and any count: Size {
+    count % 2 == 1 and shown.rounds(temperature(problem, place, seconds, count))
+  }
+}
+
+// The surface's whole range is short of the limit, or else the air is, which the surface never
+// reaches.
+pub spec fn surface_keeps(problem: Problem, seconds: F64, limit: F64, is_warmed: Bool) -> Bool {
+  (if is_warmed { problem.air <= limit } else { problem.air >= limit }) or any count: Size {
+    surface = temperature(problem, :surface, seconds, count)
+    count % 2 == 1 and if is_warmed { surface.high < limit } else { surface.low > limit }
   }
 }

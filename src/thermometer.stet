@@ -4,6 +4,7 @@ import ./interval { Interval, around }
 import ./problem { Positive, Problem }
 import ./reading { Decimals, Reading }
 import ./series { Place }
+import ./sphere
 
 // A temperature can't be worked out closely enough for its decimals.
 pub data Inexact { decimals: Decimals }
@@ -18,8 +19,13 @@ pub type Thermometer {
   pub readonly decimals: Decimals,
   curve: Curve,
 }
+  claim @curve.is_for(@problem)
 
 pub fn Thermometer.new(problem: Problem, tolerance: Positive) -> Thermometer {
+  claim if succeeds {
+    identical(result.problem, problem) and result.decimals == reading.decimals_for(tolerance)
+  }
+
   decimals = reading.decimals_for(tolerance)
   curve = Curve.new(problem) catch _ { fail Inexact { decimals } }
   Thermometer { problem, decimals, curve }
@@ -29,12 +35,27 @@ pub fn Thermometer.new(problem: Problem, tolerance: Positive) -> Thermometer {
 pub data Measurement { range: Interval, reading: Reading }
 
 pub fn Thermometer.measure(edit self, place: Place, seconds: F64) -> Measurement {
+  claim identical(@problem, old @problem) and @decimals == old @decimals
+  claim if succeeds {
+    result.reading.decimals == @decimals and result.reading.rounds(result.range)
+  }
+
+  claim if succeeds {
+    any count: Size {
+      count % 2 == 1
+        and identical(result.range, sphere.temperature(@problem, place, seconds, count))
+    }
+  }
+
   range = @range_at(place, seconds)
   rounded = Reading.of(range, @decimals) else fail Inexact { decimals: @decimals }
   Measurement { range, reading: rounded }
 }
 
 fn Thermometer.range_at(edit self, place: Place, seconds: F64) -> Interval {
+  claim identical(@problem, old @problem) and @decimals == old @decimals
+  claim identical(result, sphere.temperature(@problem, place, seconds, @curve.term_count()))
+
   // The series converges too slowly at time 0 to be used, and isn't needed.
   if seconds == 0.0 { return around(@problem.start) }
   @curve.refine(seconds, reading.unit(@decimals) * negligible_units)
