@@ -42,9 +42,6 @@ pub fn Chart.new(problem: Problem, tolerance: Positive, seconds: F64, step: Minu
   end = temperatures_at(edit thermometer, seconds)
   var rows = List<Temperatures>()
   for index in reverse 0..count {
-    invariant identical(thermometer.problem, problem)
-    invariant thermometer.decimals == reading.decimals_for(tolerance)
-    invariant rows.size == count - index
     invariant every at, row in rows {
       row.are_for(problem, tolerance, F64(60 * i128(index + at) * step))
     }

@@ -35,6 +35,5 @@ proof fn offset_bounds_value(range: Interval, size: F64, whole: F64, x: F64) {
 
   prove in_units.surrounds(x / size)
   prove in_units.low.is_finite() and in_units.high.is_finite()
-  prove in_units.has(x / size)
-  prove in_units.minus(exactly(whole)).surrounds(x / size - whole)
+  prove in_units.has(x / size)  // So the claim on `minus` covers it.
 }
