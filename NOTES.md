@@ -64,5 +64,6 @@
   can't be worked out that closely, the program says so and exits with 1.
 - No refusal prints anything on standard output. The checks go in this order: each option's own
   value, the air's side, the target and the tolerance, the limit's side, the limit itself, and the
-  chart's length.
+  chart's length. A surface that can't be worked out is refused with the limit, and a chart's
+  temperatures are only worked out once its length has passed.
 - The first five lines are about the center, and don't depend on `--surface-limit` or `--chart`.

@@ -2,7 +2,7 @@
 
 Estimates how long the center of a round fruit takes to cool to a target temperature. It treats the
 fruit as a uniform sphere, sums the series for radial heat conduction, and gives an upper bound on
-the error.
+the error. It can also chart the whole fruit's temperatures, and hold its surface to a limit.
 
 Build it with `stet build`, which writes tmp/main. For a melon of 8 cm radius:
 
@@ -35,9 +35,9 @@ if the surface would pass its limit, with 1 too for numbers that it can't comput
 if it can't write its output. The reason goes to standard error.
 
 ## The whole fruit
-`--surface-limit T` only gives a time if the surface hasn't passed T by then. T has to be colder than
-the target, or with `--warming` warmer. With `--air -4.1 --surface-limit -0.8`, the melon's answer
-gains this line:
+`--surface-limit T` only gives a time if the surface hasn't passed T by then. T has to be colder
+than the target, or with `--warming` warmer. With `--air -4.1 --surface-limit -0.8`, the melon's
+answer gains this line:
 
     Surface at that time: -0.74 °C (limit -0.8 °C)
 
@@ -57,7 +57,9 @@ and at the printed time. Its columns are parted by tabs, for pasting into a spre
     240	10.13	6.44	4.46
     end	7.00	4.73	3.51
 
-These temperatures have 2 decimals, or more if the tolerance is finer, and are rounded to nearest.
+The two options work alone, together and with `--warming`, and never change the first five lines.
+Their temperatures have 2 decimals, or more if the tolerance is finer, and are rounded to nearest.
+If they can't be worked out that closely, as in the melon's chart at 11 decimals, it exits with 1.
 
 ## What the bounds mean
 At the printed time, the sphere's center has reached the target, and is past it by no more than
@@ -70,12 +72,26 @@ no more than the first of them. The top of src/series.stet derives this. Terms a
 time, since an odd count errs toward a longer wait. The working is in interval arithmetic, so the
 last line also covers the rounding of the inputs, the eigenvalues, the sum and the printed time.
 
+The terms for the surface and the average don't alternate, so they have another bound. Each is a
+positive weight times exp(-λ² Fo), where λ is its eigenvalue and Fo the Fourier number. The weights
+add up to 1, since the fruit starts at one temperature throughout, and the eigenvalues rise. So all
+the terms left out come to no more than exp(-λ² Fo) of the starting difference from the air, with
+the λ of the first of them.
+
+For the chart and the surface line, terms are added until that's a millionth of a unit of the last
+decimal, which takes hundreds at a very early row. The bound, or the center's own, goes into each
+temperature's interval, along with the rounding. A temperature is only shown if its whole interval
+is within 0.51 of a unit of it. A limit is only kept if the whole interval is short of it, or if
+it's at or beyond the air temperature. The surface only moves toward the air temperature, so it has
+then kept the limit all along.
+
 ## How it's checked
 **Proved, for every input:**
 - A time is only printed for warming if `--warming` was given, and for cooling if it wasn't.
 - Once the options are read, air on the wrong side ends the command with 2, whatever the target and
   the tolerance are. Any other air goes on to the calculation, which doesn't see `--warming`, and a
-  time that it finds is printed. The refusals' wording is only tested.
+  time that it finds is printed, unless the limit or the chart is refused. Without those options,
+  nothing is added to its five lines. The refusals' wording is only tested.
 - The calculation rejects a target exactly when it's outside the range or is the air temperature,
   and the reason that's chosen is true.
 - The command can't panic. The calculation always ends, and none of the numbers that it returns is a
@@ -87,6 +103,12 @@ last line also covers the rounding of the inputs, the eigenvalues, the sum and t
   0 s exactly when the target is the starting temperature.
 - The time is one at which the terms that were used have only just reached the target, rounded up
   to 6 figures or more. More terms may shorten it. How much the rounding adds is only tested.
+- With a limit, a time is only printed if by that same working the surface is short of the limit at
+  that time, or the limit is at or beyond the air temperature. Such a limit is never said to be
+  passed. A limit is refused for its side exactly when it isn't beyond the target.
+- Each temperature for the chart or the surface line comes from that working for its own place and
+  time, and a chart has at most 1,000 rows. Which rows it has, and turning them into text, are only
+  tested.
 - The hours, minutes and seconds add up to the time, to the whole second. Its decimals are copied
   as text, which is only tested.
 - An interval's sum, difference, product, quotient and square root contain the exact answer for all
@@ -95,24 +117,30 @@ last line also covers the rounding of the inputs, the eigenvalues, the sum and t
 - The search for a time or an eigenvalue ends on two neighboring floats, between which its test
   turns, unless it has run to an end of its range.
 
-**Checked on every run,** with a proof that no path skips the check: A time is only given if both
-of its error bounds are within the tolerance, and a tolerance that's refused as too fine is below
-the bound that's reported. A time or a bound that's rounded up to fewer figures is above the
-original, or else it keeps all its figures. Before it's rounded to 4 figures, the Biot number is
-within 0.001% of the one for the inputs, or else there's no answer.
+**Checked on every run,** with a proof that no path skips the check: A time is only given if both of
+its error bounds are within the tolerance, and a tolerance that's refused as too fine is below the
+bound that's reported. A time or a bound that's rounded up to fewer figures is above the original,
+or else it keeps all its figures. Before it's rounded to 4 figures, the Biot number is within 0.001%
+of the one for the inputs, or else there's no answer. A temperature in the chart or the surface line
+is within 0.51 of a unit of its whole interval, and has the fewest decimals, from 2 to 324, whose
+unit is within the tolerance. Air is only suggested once it has been tried, and has got a time that
+keeps the limit, and the next tenth has been tried and hasn't.
 
 **Where the proofs stop.** They're about floats and intervals, and the prover knows nothing of heat,
-π or the exponential. That the bounds are true of a real sphere, and the time never early, also
-rests on these, which are argued in the comments and **only tested:**
-- The series solves the heat equation, and all the terms left out come to no more than the first of
-  them. Tests use a textbook table, the method of images and a direct solution of the heat equation.
-- Each term's eigenvalue and coefficient contain the exact ones. The claims take the terms from the
-  program's own code. Tests compare the eigenvalues, their equation and its continued fraction with
-  exact fractions, and the coefficients with the textbook formula.
+π or the exponential. That the bounds and the temperatures are true of a real sphere, the time never
+early and the limit kept, also rests on these, which are argued in the comments and **only tested:**
+- The series solve the heat equation, the terms left out are within the two bounds above, and the
+  surface only moves toward the air temperature. Tests use a textbook table, the method of images
+  and a direct solution of the heat equation.
+- Each term's eigenvalue, coefficient and weights contain the exact ones. The claims take the terms
+  from the program's own code. Tests compare the eigenvalues, their equation and its continued
+  fraction with exact fractions, and the coefficients and weights with the textbook formulas.
 - `F64.exp` is off by less than one unit in the last place, as Stet documents, and what holds for
   the floats in an interval holds for the real numbers between them.
 
 **Also only tested:** That ordinary inputs get an answer, since a program that always gave up would
-meet the claims; that it comes promptly, with a finite time; and the reading and printing.
-test/true_bounds.py compares the printed numbers with the series in 70 digits, and test/extremes.py
+meet the claims; that it comes promptly, with a finite time; that a limit is only refused if the
+surface passes it or very nearly does; that air is found to suggest; the order and the exit codes of
+the limit's and the chart's refusals; and the reading and printing. test/true_bounds.py and
+test/whole_fruit.py compare the printed numbers with the series in 70 digits, and test/extremes.py
 tries numbers at the ends of the floats' range.
