@@ -1,9 +1,17 @@
 # Notes
 
+## Open questions about the spec
+- **What if the surface keeps its limit at the printed time, but passes it by the timer's setting?**
+  The timer's ticket would give the setting, and rule 8 forbids that. The rule is kept, so the
+  command is refused with 3. The melon with `--air -4.1 --surface-limit -0.8 --timer 60` is such a
+  case: its surface is at -0.74 °C at the printed time, and at -1.11 °C at 4 h 0 min. The program
+  could give the setting with a warning, if the owner would rather loosen the rule.
+
 ## Rules that must always hold
 1. The terms left out never change the center's temperature by more than the bound that I'm shown.
 2. If I'm given a time, the center is within my tolerance of the target at that time, as it's
-   printed. Otherwise I'm told that the tolerance can't be met, and get no time.
+   printed. Otherwise I'm told that the tolerance can't be met, and get no time. Only at the timer's
+   setting may the center be further past the target.
 3. I'm never told to take the fruit out before its center has reached the target.
 4. A target outside the range from the starting to the air temperature, or equal to the air
    temperature, is rejected with a reason. No other target is rejected as unreachable.
@@ -12,9 +20,13 @@
 7. If the air is on the side that I said it was, I'm never refused for its side, and get just the
    answer or the reason that my numbers call for.
 8. I'm never given a time by which the surface has passed my limit, and air that's suggested to me
-   does keep it.
+   does keep it. The timer's setting counts as such a time.
 9. Every temperature in the chart or the surface line is within my tolerance of the sphere's true
    one.
+10. The setting is a whole number of my timer's steps, and never stops the cooler before the center
+    has reached the target.
+11. The temperature in the timer's line is within my tolerance of the center's true one at that
+    setting.
 
 ## Other rules
 - Without `--warming`, air that's warmer than the starting temperature is refused. The reason gives
@@ -47,23 +59,36 @@
 - If an option is given twice, the last value counts.
 - `--surface-limit` is checked like the other temperatures. It has to be colder than the target, or
   with `--warming` warmer, or else the program exits with 2 and names it.
-- The limit is judged on the surface's unrounded temperature at the printed time. One at or beyond
-  the air temperature is always kept. A surface that passes it exits with 3, and so may one that
-  comes within a hundredth of a unit of the last decimal.
+- The limit is judged on the surface's unrounded temperature at the printed time, and at the timer's
+  setting if there is one. A limit at or beyond the air temperature is always kept. A surface that
+  passes it exits with 3, and so may one that comes within a hundredth of a unit of the last
+  decimal.
 - That reason gives the surface's temperature and the limit. It suggests air in whole tenths of a
   degree, with which the same command, less any chart, gets a time, and with a tenth colder (with
   `--warming`, warmer) doesn't. If no such air is found, it says so.
-- The wait jumps where the center takes more terms, so more than one air can fit that description.
-  Any of them may be suggested, even one that's a little harsher than the air that was refused.
+- The wait jumps where the center takes more terms, and the setting jumps by whole steps, so more
+  than one air can fit that description. Any of them may be suggested, even one that's a little
+  harsher than the air that was refused.
+- If the limit is only passed by the setting, the reason gives the setting and the surface's
+  temperature then, and names `--timer`. If it's passed by the printed time, the reason is the one
+  without `--timer`, unless the air in that would pass the limit by its own setting. Like a chart's
+  length, a setting that's too long doesn't stop air from being suggested.
 - `--chart` takes whole minutes, 1 or more, read as a 64-bit integer. It has a row for each multiple
   strictly before the printed time, and then `end`. More than 1,000 rows, counting `end`, exits with
   2 and names it.
-- The temperatures in the chart and the surface line have 2 decimals, or the fewest more that make
-  a unit of the last no larger than the tolerance. They're rounded to nearest, though within a
-  hundredth of that unit of halfway either neighbor may be shown. Zero has no minus sign. If they
-  can't be worked out that closely, the program says so and exits with 1.
+- `--timer` is checked like `--chart`. The setting is the printed time, rounded up to a multiple of
+  it, so 0 s gives `0 min`. It's written like `45 min` under an hour, and otherwise like `5 h 0 min`,
+  never in days. A setting of 1,000 hours or more exits with 2 and names `--timer`.
+- The timer's line comes last, apart from a chart and its blank line. The other lines and the chart
+  are about the printed time.
+- The temperatures in the chart, the surface line and the timer's line have 2 decimals, or the
+  fewest more that make a unit of the last no larger than the tolerance. They're rounded to nearest,
+  though within a hundredth of that unit of halfway either neighbor may be shown. Zero has no minus
+  sign. If they can't be worked out that closely, the program says so and exits with 1.
 - No refusal prints anything on standard output. The checks go in this order: each option's own
   value, the air's side, the target and the tolerance, the limit's side, the limit itself, and the
   chart's length. A surface that can't be worked out is refused with the limit, and a chart's
-  temperatures are only worked out once its length has passed.
-- The first five lines are about the center, and don't depend on `--surface-limit` or `--chart`.
+  temperatures are only worked out once its length has passed. After all of those come the setting's
+  length, the center's temperature at the setting, and the limit at the setting.
+- The first five lines are about the center, and don't depend on `--surface-limit`, `--chart` or
+  `--timer`.
