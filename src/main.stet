@@ -11,6 +11,7 @@ import ./problem { Celsius, Direction, Positive, Problem }
 import ./report
 import ./sphere
 import ./thermometer { Inexact }
+import ./timer { SettingTooLong, Timer }
 
 // Estimates how long the center of a round fruit takes to reach a target temperature.
 data Options {
@@ -25,6 +26,7 @@ data Options {
   warming: Bool,                   // warm the fruit, in air that's warmer than it is
   surface_limit: Celsius?,         // the coldest (or warmest) that the surface may get, in °C
   chart: Minutes?,                 // list the center, average and surface every N whole minutes
+  timer: Minutes?,                 // give the setting for a timer with steps of N whole minutes
 }
 
 Options is cli.Cli
@@ -57,7 +59,10 @@ fn refuse(code: u8, reason: Str) -> u8 {
 
 // What the options ask for after the lines about the center.
 fn Options.extra_lines(self, estimate: Estimate) -> Text {
-  claim if @surface_limit is none and @chart is none { succeeds and result == "" }
+  claim if @surface_limit is none and @chart is none and @timer is none {
+    succeeds and result == ""
+  }
+
   claim if succeeds and @surface_limit is some(temperature) {
     sphere.surface_keeps(@problem(), estimate.seconds, temperature, @warming)
   }
@@ -79,12 +84,19 @@ fn Options.extra_lines(self, estimate: Estimate) -> Text {
     lines.add("\n{report.surface(surface, limit)}")
   }
 
+  // The chart is shown after the timer's line, but its refusals come first.
+  var chart_lines = ""
   if @chart is some(step) {
     chart = Chart.new(@problem(), @tolerance, estimate.seconds, step)
-    lines.add("\n\n{report.chart(chart, @tolerance)}")
+    chart_lines = "\n\n{report.chart(chart, @tolerance)}"
   }
 
-  lines
+  if @timer is some(step) {
+    timer = Timer.new(@problem(), @tolerance, estimate.seconds, step)
+    lines.add("\n{report.timer(timer)}")
+  }
+
+  lines + chart_lines
 }
 
 fn main() -> u8 {
@@ -146,8 +158,8 @@ fn main() -> u8 {
     }
   }
 
-  // The options are always read, and an estimate that succeeds is always printed, unless the limit
-  // or the chart is refused.
+  // The options are always read, and an estimate that succeeds is always printed, unless the limit,
+  // the chart or the timer is refused.
   claim cli.read<Options> called
   claim not (cooling.estimate returned _) or Console.print called or Options.extra_lines failed _
 
@@ -166,6 +178,7 @@ fn main() -> u8 {
       Passed(refused) =>
         refuse(3, report.passed(refused, refused.limit.suggested_air(problem, options.tolerance)))
       TooLong(refused) => refuse(2, report.too_long(refused))
+      SettingTooLong(refused) => refuse(2, report.setting_too_long(refused))
       Inexact(refused) => refuse(1, report.inexact(refused))
     }
   }

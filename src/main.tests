@@ -208,7 +208,7 @@ test "--warming takes no value" with scenarios {
 }
 
 test "the help lists the optional features" with scenarios {
-  option = each("--warming", "--surface-limit N", "--chart N")
+  option = each("--warming", "--surface-limit N", "--chart N", "--timer N")
   scenarios.run(main, autostart: false, () => {
     expect run_command("--help").stdout.contains("\n  {option}  ")
   })
@@ -399,5 +399,141 @@ test "the reason says when no air is found" with scenarios {
     3,
     "can't keep the surface limit of 6.99 °C: the surface would be at -1.37 °C when the center is "
       + "ready. No air in whole tenths of a degree was found that keeps it",
+  )
+}
+
+test "the timer's setting for a melon" with scenarios {
+  expect_answer(
+    "--timer 15",
+    """
+      Time for the center to reach 7 °C: 18419.2 s (5 h 6 min 59.2 s)
+      Biot number: 3.333
+      Series terms used: 1
+      Error from the terms left out: at most 0.00074 °C
+      Error including rounding: at most 0.00075 °C (tolerance 0.01 °C)
+      Set the timer to 5 h 15 min (center then 6.72 °C)
+      """,
+  )
+}
+
+test "a setting under an hour, with the decimals of a fine tolerance" with scenarios {
+  expect_answer(
+    "--radius 0.035 --conductivity 0.55 --transfer-coefficient 600 --start 28 --air 1 --target 4 "
+      + "--tolerance 0.001 --timer 5",
+    """
+      Time for the center to reach 4 °C: 2698.88 s (44 min 58.88 s)
+      Biot number: 38.18
+      Series terms used: 1
+      Error from the terms left out: at most 0.00052 °C
+      Error including rounding: at most 0.00055 °C (tolerance 0.001 °C)
+      Set the timer to 45 min (center then 3.996 °C)
+      """,
+  )
+}
+
+test "a time that's a multiple of the timer's step stays as it is" with scenarios {
+  expect_answer(
+    "--diffusivity 1.432604e-7 --timer 30",
+    """
+      Time for the center to reach 7 °C: 18000 s (5 h 0 min 0 s)
+      Biot number: 3.333
+      Series terms used: 1
+      Error from the terms left out: at most 0.00074 °C
+      Error including rounding: at most 0.00075 °C (tolerance 0.01 °C)
+      Set the timer to 5 h 0 min (center then 7.00 °C)
+      """,
+  )
+}
+
+test "0 s sets the timer to 0 min" with scenarios {
+  expect_answer(
+    "--target 30 --timer 10",
+    """
+      Time for the center to reach 30 °C: 0 s
+      Biot number: 3.333
+      Series terms used: 0
+      Error from the terms left out: at most 0 °C
+      Error including rounding: at most 0 °C (tolerance 0.01 °C)
+      Set the timer to 0 min (center then 30.00 °C)
+      """,
+  )
+}
+
+test "the timer's line is after the surface's and before the chart" with scenarios {
+  expect_answer(
+    "--air 0 --surface-limit -0.8 --chart 120 --timer 15",
+    """
+      Time for the center to reach 7 °C: 16209.2 s (4 h 30 min 9.2 s)
+      Biot number: 3.333
+      Series terms used: 1
+      Error from the terms left out: at most 0.0029 °C
+      Error including rounding: at most 0.0029 °C (tolerance 0.01 °C)
+      Surface at that time: 2.11 °C (limit -0.8 °C)
+      Set the timer to 4 h 45 min (center then 6.28 °C)
+
+      Temperatures in °C, each within 0.01 °C:
+      Minutes\tCenter\tAverage\tSurface
+      0\t30.00\t30.00\t30.00
+      120\t20.31\t11.40\t6.38
+      240\t8.71\t4.75\t2.63
+      end\t7.00\t3.82\t2.11
+      """,
+  )
+}
+
+test "the timer's setting for warming" with scenarios {
+  expect_answer(
+    "--radius 0.12 --transfer-coefficient 4 --start 5 --air 22 --target 18 --warming --timer 30",
+    """
+      Time for the center to reach 18 °C: 82694.4 s (22 h 58 min 14.4 s)
+      Biot number: 0.8
+      Series terms used: 1
+      Error from the terms left out: at most 1.5e-7 °C
+      Error including rounding: at most 0.0000043 °C (tolerance 0.01 °C)
+      Set the timer to 23 h 0 min (center then 18.01 °C)
+      """,
+  )
+}
+
+test "--timer takes whole minutes, 1 or more, and that's checked first" with scenarios {
+  (minutes, message) = each(
+    ("0", "--timer: has to be 1 minute or more"),
+    ("-5", "--timer: has to be 1 minute or more"),
+    ("1.5", "--timer has to be an integer"),
+  )
+  expect_refusal("{each("--air 2", "--warming")} --timer {minutes}", 2, "{message} (see --help)")
+}
+
+test "a setting of 1,000 hours or more is refused" with scenarios {
+  (options, step) = each(("--radius 0.08", 60_000), ("--chart 60", 60_000), ("--radius 8", 1))
+  expect_refusal(
+    "{options} --timer {step}",
+    2,
+    "--timer {step} would need a setting of 1,000 hours or more",
+  )
+}
+
+test "every other refusal comes before the setting's length" with scenarios {
+  options = each(
+    Refused.all.map(refused => "{refused.options}") + [
+      "--warming",
+      "--surface-limit 8",
+      "--air -5 --surface-limit -0.8",
+      "--radius 8 --chart 60",
+      "--tolerance 2e-13 --chart 60",
+    ]
+  )
+  scenarios.run(main, autostart: false, () => {
+    untimed = run_command("{melon} {options}")
+    expect untimed.exit_code != 0
+    expect run_command("{melon} {options} --timer 60000") == untimed
+  })
+}
+
+test "a center that can't be worked out at the setting is refused" with scenarios {
+  expect_refusal(
+    "--tolerance 2e-13 --timer 15",
+    1,
+    "can't work out the fruit's temperatures closely enough to show 13 decimals",
   )
 }

@@ -6,6 +6,7 @@ import ./limit { Limit, Passed, WrongSide }
 import ./problem { Direction, Problem, Rejection }
 import ./reading { Reading }
 import ./thermometer { Inexact }
+import ./timer { SettingMinutes, SettingTooLong, Timer, too_many_hours }
 
 pub fn answer(problem: Problem, tolerance: F64, estimate: Estimate) -> Text {
   """
@@ -77,6 +78,18 @@ fn columns(row: Temperatures) -> Text { "{row.center}\t{row.average}\t{row.surfa
 
 pub fn too_long(refused: TooLong) -> Text {
   "--chart {refused.step} would have more than {max_rows.with_commas()} rows: give it more minutes"
+}
+
+pub fn timer(shown: Timer) -> Text {
+  "Set the timer to {setting(shown.minutes)} (center then {shown.center} °C)"
+}
+
+fn setting(minutes: SettingMinutes) -> Text {
+  if minutes < 60 { "{minutes} min" } else { "{minutes / 60} h {minutes % 60} min" }
+}
+
+pub fn setting_too_long(refused: SettingTooLong) -> Text {
+  "--timer {refused.step} would need a setting of {too_many_hours.with_commas()} hours or more"
 }
 
 pub fn inexact(refused: Inexact) -> Text {

@@ -11,6 +11,12 @@ expect duration(1e30) == "1e+30 s"
 expect duration(60e9) == "60000000000 s (16666666 h 40 min 0 s)"
 expect duration(next_up(60e9)) == "60000000000.00001 s"
 
+expect setting(0) == "0 min"
+expect setting(59) == "59 min"
+expect setting(60) == "1 h 0 min"
+expect setting(1650) == "27 h 30 min"
+expect setting(59_999) == "999 h 59 min"
+
 type Minutes = Int where 2 <= it <= 1_000_000_000
 
 // The exact seconds in words such as "1 h 2 min 3.5 s".
