@@ -5,6 +5,7 @@ import ./problem { Celsius, Direction, Positive, Problem }
 import ./reading { Reading }
 import ./sphere
 import ./thermometer { Inexact, Thermometer }
+import ./timer { SettingMinutes }
 
 // The coldest that the surface may get when it's cooled, or the warmest when it's warmed.
 pub data Limit { temperature: Celsius, direction: Direction }
@@ -12,7 +13,8 @@ pub data Limit { temperature: Celsius, direction: Direction }
 // The surface leads the center, so it's sure to pass a limit that isn't beyond the target.
 pub data WrongSide { limit: Limit }
 
-pub data Passed { limit: Limit, surface: Reading }
+// It has a setting if the limit is kept until the center is ready, but not until the timer stops.
+pub data Passed { limit: Limit, surface: Reading, setting: SettingMinutes? = none }
 
 // The surface's temperature at that time, if it keeps the limit. The surface only moves toward the
 // air temperature, so it has then kept the limit at every earlier time too.
@@ -48,6 +50,23 @@ pub fn Limit.check(self, problem: Problem, tolerance: Positive, seconds: F64) ->
   match @verdict(problem.air, surface.range, reading.unit(thermometer.decimals)) {
     :kept => surface.reading
     :passed => fail Passed { limit: self, surface: surface.reading }
+    :unclear => fail Inexact { decimals: thermometer.decimals }
+  }
+}
+
+// The timer runs on after the center is ready, and the surface has to keep the limit until it
+// stops.
+pub fn Limit.check_setting(self, problem: Problem, tolerance: Positive, setting: SettingMinutes) {
+  seconds = F64(60 * setting)
+  var thermometer = Thermometer.new(problem, tolerance)
+  range = thermometer.range_at(:surface, seconds)
+  match @verdict(problem.air, range, reading.unit(thermometer.decimals)) {
+    :kept => {}
+    :passed => fail Passed {
+      limit: self,
+      surface: thermometer.measure(:surface, seconds).reading,
+      setting,
+    }
     :unclear => fail Inexact { decimals: thermometer.decimals }
   }
 }

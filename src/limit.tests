@@ -28,3 +28,9 @@ test "a limit at or beyond the air temperature is kept, however near the surface
   limit = Limit { temperature: 2.0, direction: :cooling }
   expect "{limit.check(held_at_air, 0.01, 3600.0)}" == "2.00"
 }
+
+test "a surface that keeps the limit at the setting needn't be close enough to show" {
+  limit = Limit { temperature: each(2.0, 3.0), direction: :cooling }
+  expect limit.check(melon, 1e-15, 18_900.0) fails Inexact { decimals: 15 }
+  limit.check_setting(melon, 1e-15, 315)
+}

@@ -47,6 +47,10 @@ fn Options.direction(self) -> Direction {
   if @warming { :warming } else { :cooling }
 }
 
+fn Options.limit(self) -> Limit? {
+  Limit { temperature: try @surface_limit, direction: @direction() }
+}
+
 // A rejected target is a mistake in the input, so it has the same code as a bad option.
 table exit_code(refusal: Refusal) -> u8 {
   :unreachable(_)                         => 2
@@ -78,8 +82,7 @@ fn Options.extra_lines(self, estimate: Estimate) -> Text {
   }
 
   var lines = ""
-  if @surface_limit is some(temperature) {
-    limit = Limit { temperature, direction: @direction() }
+  if @limit() is some(limit) {
     surface = limit.check(@problem(), @tolerance, estimate.seconds)
     lines.add("\n{report.surface(surface, limit)}")
   }
@@ -93,6 +96,7 @@ fn Options.extra_lines(self, estimate: Estimate) -> Text {
 
   if @timer is some(step) {
     timer = Timer.new(@problem(), @tolerance, estimate.seconds, step)
+    if @limit() is some(limit) { limit.check_setting(@problem(), @tolerance, timer.minutes) }
     lines.add("\n{report.timer(timer)}")
   }
 

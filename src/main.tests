@@ -537,3 +537,34 @@ test "a center that can't be worked out at the setting is refused" with scenario
     "can't work out the fruit's temperatures closely enough to show 13 decimals",
   )
 }
+
+test "no setting is given by which the surface has passed its limit" with scenarios {
+  (options, reason) = each(
+    ("--air -4.1 --surface-limit -0.8", "-1.11 °C at the --timer setting, 4 h 0 min. "),
+    ("{mango} --air 47", "46.822 °C at the --timer setting, 2 h 0 min. "),
+  )
+  scenarios.run(main, autostart: false, () => {
+    expect run_command("{melon} {options} --timer 5").exit_code == 0
+    refused = run_command("{melon} {options} --timer 60")
+    expect refused.exit_code == 3 and refused.stdout == ""
+    expect refused.stderr.contains("the surface would be at {reason}")
+  })
+}
+
+test "the chart's and the setting's lengths come before the limit at the setting" with scenarios {
+  (options, message) = each(
+    ("--timer 60000", "--timer 60000 would need a setting of 1,000 hours or more"),
+    (
+      "--diffusivity 1.4e-8 --chart 1 --timer 600",
+      "--chart 1 would have more than 1,000 rows: give it more minutes",
+    ),
+  )
+  expect_refusal("--air -4.1 --surface-limit -0.8 {options}", 2, message)
+}
+
+test "a limit at the air temperature is kept, however late the setting" with scenarios {
+  scenarios.run(main, autostart: false, () => {
+    expect run_command("{melon} --surface-limit 2 --timer 59999").stdout
+      .ends_with("\nSet the timer to 999 h 59 min (center then 2.00 °C)\n")
+  })
+}

@@ -64,8 +64,14 @@ pub fn passed(refused: Passed, suggested_air: F64?) -> Text {
     "No air in whole tenths of a degree was found that keeps it"
   }
 
+  when = if refused.setting is some(minutes) {
+    "at the --timer setting, {setting(minutes)}"
+  } else {
+    "when the center is ready"
+  }
+
   "can't keep the surface limit of {refused.limit.temperature} °C: the surface would be at "
-    + "{refused.surface} °C when the center is ready. {advice}"
+    + "{refused.surface} °C {when}. {advice}"
 }
 
 pub fn chart(shown: Chart, tolerance: F64) -> Text {

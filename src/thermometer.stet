@@ -52,7 +52,8 @@ pub fn Thermometer.measure(edit self, place: Place, seconds: F64) -> Measurement
   Measurement { range, reading: rounded }
 }
 
-fn Thermometer.range_at(edit self, place: Place, seconds: F64) -> Interval {
+// For a temperature that isn't shown, and so needn't be close enough to round.
+pub fn Thermometer.range_at(edit self, place: Place, seconds: F64) -> Interval {
   claim identical(@problem, old @problem) and @decimals == old @decimals
   claim identical(result, sphere.temperature(@problem, place, seconds, @curve.term_count()))
 
