@@ -1,4 +1,5 @@
 // Holds the fruit's surface to the operator's limit, and finds air that keeps it.
+import ./chart { Minutes }
 import ./cooling
 import ./interval { Interval, around }
 import ./problem { Celsius, Direction, Positive, Problem }
@@ -103,13 +104,32 @@ const max_tenths = 100_000_000_000_000_000
 // The search may step just past either end.
 type Tenths = Int where -max_tenths - 1 <= it <= max_tenths + 1
 
-// Air in whole tenths of a degree that gets a time, where air that's a tenth harsher doesn't.
-pub fn Limit.suggested_air(self, problem: Problem, tolerance: Positive) -> F64? {
+// Air in whole tenths of a degree that gets a time, where air that's a tenth harsher doesn't. The
+// step is the timer's, if there is one.
+pub fn Limit.suggested_air(self, problem: Problem, tolerance: Positive, step: Minutes?) -> F64? {
   claim terminates
   claim if result is some(air) { @is_kept_in(air, problem, tolerance) }
   claim if result is some(air) {
     any tenths in -max_tenths..=max_tenths + 1 {
-      identical(air, @air(tenths)) and not @gives_time(problem, tolerance, @air(tenths - 1))
+      identical(air, @air(tenths)) and not @gives_time(problem, tolerance, step, @air(tenths - 1))
+    }
+  }
+
+  // Air that's refused even without the timer gets the same advice with it, if that still works.
+  if step is not none and not @gives_time(problem, tolerance, none, problem.air) {
+    untimed = try @search_for_air(problem, tolerance, none)
+    if @gives_time(problem, tolerance, step, untimed) { return untimed }
+  }
+
+  @search_for_air(problem, tolerance, step)
+}
+
+fn Limit.search_for_air(self, problem: Problem, tolerance: Positive, step: Minutes?) -> F64? {
+  claim terminates
+  claim if result is some(air) { @is_kept_in(air, problem, tolerance) }
+  claim if result is some(air) {
+    any tenths in -max_tenths..=max_tenths + 1 {
+      identical(air, @air(tenths)) and not @gives_time(problem, tolerance, step, @air(tenths - 1))
     }
   }
 
@@ -118,7 +138,7 @@ pub fn Limit.suggested_air(self, problem: Problem, tolerance: Positive) -> F64? 
 
   // The time can overshoot by as much as the tolerance allows, and unevenly. So once in a while,
   // air that's a little harsher than what was refused does keep the limit.
-  if @gives_time(problem, tolerance, @air(given)) {
+  if @gives_time(problem, tolerance, step, @air(given)) {
     harsh = -max_tenths
     mild = given
   }
@@ -127,12 +147,12 @@ pub fn Limit.suggested_air(self, problem: Problem, tolerance: Positive) -> F64? 
     invariant -max_tenths <= harsh and -max_tenths <= mild <= max_tenths + 1
 
     middle = harsh + (mild - harsh) / 2
-    if @gives_time(problem, tolerance, @air(middle)) { mild = middle } else { harsh = middle }
+    if @gives_time(problem, tolerance, step, @air(middle)) { mild = middle } else { harsh = middle }
   }
 
   // The search takes its first ends on trust.
-  if not @gives_time(problem, tolerance, @air(mild)) { return none }
-  if @gives_time(problem, tolerance, @air(mild - 1)) { return none }
+  if not @gives_time(problem, tolerance, step, @air(mild)) { return none }
+  if @gives_time(problem, tolerance, step, @air(mild - 1)) { return none }
   @air(mild)
 }
 
@@ -160,13 +180,18 @@ pub spec fn Limit.is_kept_in(self, air: F64, problem: Problem, tolerance: Positi
     )
 }
 
-// Whether the command would give a time with this air, and no chart.
-fn Limit.gives_time(self, problem: Problem, tolerance: Positive, air: F64) -> Bool {
+// Whether the command would give a time with this air, and no chart. Of the timer's refusals, only
+// the limit's counts.
+fn Limit.gives_time(self, problem: Problem, tolerance: Positive, step: Minutes?, air: F64) -> Bool {
   claim if result { @is_kept_in(air, problem, tolerance) }
 
   changed = Problem { ..problem, air: Celsius.of(air) else return false }
   if changed.goes_against(@direction) { return false }
   estimate = cooling.estimate(changed, tolerance) catch _ { return false }
   _ = @check(changed, tolerance, estimate.seconds) catch _ { return false }
+  if step is some(minutes) and timer.setting_for(estimate.seconds, minutes) is some(setting) {
+    @check_setting(changed, tolerance, setting) catch _ { return false }
+  }
+
   true
 }

@@ -179,8 +179,10 @@ fn main() -> u8 {
   extra_lines = options.extra_lines(estimate) catch e {
     return match e {
       WrongSide(refused) => refuse(2, report.wrong_limit(problem, refused))
-      Passed(refused) =>
-        refuse(3, report.passed(refused, refused.limit.suggested_air(problem, options.tolerance)))
+      Passed(refused) => {
+        air = refused.limit.suggested_air(problem, options.tolerance, options.timer)
+        refuse(3, report.passed(refused, air))
+      }
       TooLong(refused) => refuse(2, report.too_long(refused))
       SettingTooLong(refused) => refuse(2, report.setting_too_long(refused))
       Inexact(refused) => refuse(1, report.inexact(refused))

@@ -568,3 +568,26 @@ test "a limit at the air temperature is kept, however late the setting" with sce
       .ends_with("\nSet the timer to 999 h 59 min (center then 2.00 °C)\n")
   })
 }
+
+test "the air that's suggested keeps the limit until the timer stops" with scenarios {
+  (options, suggested, harsher) = each(
+    ("--air -4.1 --surface-limit -0.8", "-3.7", "-3.8"),
+    ("--air -5 --surface-limit -0.8", "-3.7", "-3.8"),  // Without the timer, it would be -4.1.
+    ("{mango} --air 47", "46.6", "46.7"),
+  )
+  timed = "{melon} {options} --timer 60"
+  scenarios.run(main, autostart: false, () => {
+    expect run_command(timed).stderr.ends_with(" use --air {suggested}\n")
+    expect run_command("{timed} --air {suggested}").exit_code == 0
+    expect run_command("{timed} --air {harsher}").exit_code == 3
+  })
+}
+
+test "a timer doesn't change advice that still works" with scenarios {
+  expect_refusal(
+    "--air -5 --surface-limit -0.8 --timer {each(1, 15, 25, 45, 75, 225)}",
+    3,
+    "can't keep the surface limit of -0.8 °C: the surface would be at -1.37 °C when the center is "
+      + "ready. To keep it, use --air -4.1",
+  )
+}
