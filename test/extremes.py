@@ -14,6 +14,7 @@ CELSIUS = ["-273.15", "-5e-324", "0", "5e-324", "1e-320", "1e-300", "1", "1.0000
 CELSIUS += ["30", "1e300", "1.7976931348623157e308"]
 NAMES = ["radius", "conductivity", "diffusivity", "transfer-coefficient", "tolerance"]
 MINUTES = ["1", "1000000", "9223372036854775807"]
+STEPS = ["1", "59999", "9223372036854775807"]
 
 
 def run(options):
@@ -37,8 +38,22 @@ def check_whole_fruit(options, answer, rng):
     return result.returncode
 
 
-rng, whole_fruit_rng = random.Random(1), random.Random(2)
-codes, whole_fruit_codes = set(), set()
+def check_timer(options, answer, rng):
+    """Adds a timer, and perhaps a limit, to a command that has an answer. Returns the exit code."""
+    timer, limit = f"--timer={rng.choice(STEPS)}", f"--surface-limit={rng.choice(CELSIUS)}"
+    result = run(options + rng.choice([[timer], [timer, limit]]))
+    if result.returncode == 0:
+        assert result.stdout.startswith(answer) and not result.stderr, result
+        assert result.stdout.splitlines()[-1].startswith("Set the timer to "), result
+    else:
+        reason = {1: "can't work out", 2: "--(surface-limit|timer)", 3: "can't keep"}
+        assert re.fullmatch(f"cooltime: {reason[result.returncode]}.*\n", result.stderr), result
+        assert not result.stdout, result
+    return result.returncode
+
+
+rng, whole_fruit_rng, timer_rng = random.Random(1), random.Random(2), random.Random(3)
+codes, whole_fruit_codes, timer_codes = set(), set(), set()
 for _ in range(1000):
     # The target is always in range, so none of these may be rejected.
     air, target, start = sorted(rng.sample(CELSIUS, 3), key=float, reverse=rng.random() < 0.5)
@@ -51,9 +66,10 @@ for _ in range(1000):
         assert result.stdout.startswith("Time for") and not result.stderr, result
         for _ in range(5):
             whole_fruit_codes.add(check_whole_fruit(options, result.stdout, whole_fruit_rng))
+            timer_codes.add(check_timer(options, result.stdout, timer_rng))
     else:
         assert result.returncode == 1 and not result.stdout, result
         assert re.fullmatch(r"cooltime: can't .*\n", result.stderr), result
     codes.add(result.returncode)
 
-assert codes == {0, 1} and whole_fruit_codes == {0, 1, 2, 3}
+assert codes == {0, 1} and whole_fruit_codes == timer_codes == {0, 1, 2, 3}

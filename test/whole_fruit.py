@@ -141,4 +141,5 @@ def main():
     assert check_chart(early, 999) == 1000
 
 
-main()
+if __name__ == "__main__":
+    main()
