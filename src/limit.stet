@@ -58,6 +58,22 @@ pub fn Limit.check(self, problem: Problem, tolerance: Positive, seconds: F64) ->
 // The timer runs on after the center is ready, and the surface has to keep the limit until it
 // stops.
 pub fn Limit.check_setting(self, problem: Problem, tolerance: Positive, setting: SettingMinutes) {
+  claim terminates
+  claim if succeeds {
+    sphere.surface_keeps(problem, F64(60 * setting), @temperature, @direction == :warming)
+  }
+
+  claim if fails Passed(refused) {
+    identical(refused.limit, self)
+      and refused.setting == setting
+      and sphere.is_shown_by(problem, tolerance, :surface, F64(60 * setting), refused.surface)
+  }
+
+  // A limit at or beyond the air temperature is never said to be passed.
+  claim if fails Passed(_) {
+    if @direction == :warming { @temperature < problem.air } else { @temperature > problem.air }
+  }
+
   seconds = F64(60 * setting)
   var thermometer = Thermometer.new(problem, tolerance)
   range = thermometer.range_at(:surface, seconds)
@@ -108,7 +124,7 @@ type Tenths = Int where -max_tenths - 1 <= it <= max_tenths + 1
 // step is the timer's, if there is one.
 pub fn Limit.suggested_air(self, problem: Problem, tolerance: Positive, step: Minutes?) -> F64? {
   claim terminates
-  claim if result is some(air) { @is_kept_in(air, problem, tolerance) }
+  claim if result is some(air) { @is_kept_in(air, problem, tolerance, step) }
   claim if result is some(air) {
     any tenths in -max_tenths..=max_tenths + 1 {
       identical(air, @air(tenths)) and not @gives_time(problem, tolerance, step, @air(tenths - 1))
@@ -126,7 +142,7 @@ pub fn Limit.suggested_air(self, problem: Problem, tolerance: Positive, step: Mi
 
 fn Limit.search_for_air(self, problem: Problem, tolerance: Positive, step: Minutes?) -> F64? {
   claim terminates
-  claim if result is some(air) { @is_kept_in(air, problem, tolerance) }
+  claim if result is some(air) { @is_kept_in(air, problem, tolerance, step) }
   claim if result is some(air) {
     any tenths in -max_tenths..=max_tenths + 1 {
       identical(air, @air(tenths)) and not @gives_time(problem, tolerance, step, @air(tenths - 1))
@@ -167,8 +183,15 @@ fn Limit.air(self, tenths: Tenths) -> F64 {
   F64.from_decimal(if @direction == :cooling { tenths } else { -tenths }, -1)
 }
 
-// With this air, the center gets a time, by which the surface hasn't passed the limit.
-pub spec fn Limit.is_kept_in(self, air: F64, problem: Problem, tolerance: Positive) -> Bool {
+// With this air, the center gets a time, by which the surface hasn't passed the limit. Nor has it
+// by the timer's setting, if there is one.
+pub spec fn Limit.is_kept_in(
+  self,
+  air: F64,
+  problem: Problem,
+  tolerance: Positive,
+  step: Minutes?,
+) -> Bool {
   Celsius.of(air) is some(valid)
     and not Problem { ..problem, air: valid }.goes_against(@direction)
     and cooling.estimate(Problem { ..problem, air: valid }, tolerance) returns found
@@ -178,12 +201,20 @@ pub spec fn Limit.is_kept_in(self, air: F64, problem: Problem, tolerance: Positi
       @temperature,
       @direction == :warming,
     )
+    and if step is some(minutes) and timer.setting_for(found.seconds, minutes) is some(setting) {
+      sphere.surface_keeps(
+        Problem { ..problem, air: valid },
+        F64(60 * setting),
+        @temperature,
+        @direction == :warming,
+      )
+    }
 }
 
 // Whether the command would give a time with this air, and no chart. Of the timer's refusals, only
 // the limit's counts.
 fn Limit.gives_time(self, problem: Problem, tolerance: Positive, step: Minutes?, air: F64) -> Bool {
-  claim if result { @is_kept_in(air, problem, tolerance) }
+  claim if result { @is_kept_in(air, problem, tolerance, step) }
 
   changed = Problem { ..problem, air: Celsius.of(air) else return false }
   if changed.goes_against(@direction) { return false }

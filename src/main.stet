@@ -81,6 +81,14 @@ fn Options.extra_lines(self, estimate: Estimate) -> Text {
       and shown.is_for(@problem(), @tolerance, estimate.seconds)
   }
 
+  claim before report.timer(shown) {
+    @timer is some(step)
+      and timer.is_rounded_up(shown.minutes, estimate.seconds, step)
+      and sphere.is_shown_by(@problem(), @tolerance, :center, F64(60 * shown.minutes), shown.center)
+  }
+
+  claim if succeeds and @timer is not none { report.timer called }
+
   var lines = ""
   if @limit() is some(limit) {
     surface = limit.check(@problem(), @tolerance, estimate.seconds)
@@ -136,7 +144,26 @@ fn main() -> u8 {
             air,
             given.problem(),
             given.tolerance,
+            given.timer,
           )
+        }
+    }
+  }
+
+  // The timer can be set to what's shown. It doesn't stop the cooler until the center has reached
+  // the target, and the surface hasn't passed any limit by then.
+  claim before report.timer(shown) {
+    any cli.read<Options> returned given {
+      stopped = F64(60 * shown.minutes)
+      given.timer is some(step)
+        and shown.minutes % step == 0
+        and (given.target == given.start or any earlier: F64 {
+          any count: Size {
+            0.0 <= earlier < stopped and sphere.has_reached_target(given.problem(), earlier, count)
+          }
+        })
+        and if given.surface_limit is some(temperature) {
+          sphere.surface_keeps(given.problem(), stopped, temperature, given.warming)
         }
     }
   }

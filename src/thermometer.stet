@@ -56,6 +56,7 @@ pub fn Thermometer.measure(edit self, place: Place, seconds: F64) -> Measurement
 pub fn Thermometer.range_at(edit self, place: Place, seconds: F64) -> Interval {
   claim identical(@problem, old @problem) and @decimals == old @decimals
   claim identical(result, sphere.temperature(@problem, place, seconds, @curve.term_count()))
+  claim @curve.term_count() % 2 == 1
 
   // The series converges too slowly at time 0 to be used, and isn't needed.
   if seconds == 0.0 { return around(@problem.start) }

@@ -2,6 +2,7 @@
 import ./chart { Minutes }
 import ./problem { Positive, Problem }
 import ./reading { Reading }
+import ./sphere
 import ./thermometer { Thermometer }
 
 pub const too_many_hours = 1000
@@ -10,9 +11,23 @@ pub type SettingMinutes = Int where 0 <= it < too_many_hours * 60
 
 pub data Timer { minutes: SettingMinutes, center: Reading }
 
+// The first multiple of the step that isn't before the time.
+pub spec fn is_rounded_up(minutes: Int, seconds: F64, step: Minutes) -> Bool {
+  minutes % step == 0
+    and seconds <= F64(60 * minutes)
+    and (minutes == 0 or F64(60 * (minutes - step)) < seconds)
+}
+
 pub data SettingTooLong { step: Minutes }
 
 pub fn Timer.new(problem: Problem, tolerance: Positive, seconds: F64, step: Minutes) -> Timer {
+  claim terminates
+  claim (fails SettingTooLong(_)) == (setting_for(seconds, step) is none)
+  claim if succeeds {
+    is_rounded_up(result.minutes, seconds, step)
+      and sphere.is_shown_by(problem, tolerance, :center, F64(60 * result.minutes), result.center)
+  }
+
   minutes = setting_for(seconds, step) else fail SettingTooLong { step }
   var thermometer = Thermometer.new(problem, tolerance)
   Timer { minutes, center: thermometer.measure(:center, F64(60 * minutes)).reading }
@@ -20,7 +35,20 @@ pub fn Timer.new(problem: Problem, tolerance: Positive, seconds: F64, step: Minu
 
 // The time, rounded up to a multiple of the step. It's none if that's too long.
 pub fn setting_for(seconds: F64, step: Minutes) -> SettingMinutes? {
-  // Whole numbers this small are floats, so the time as it prints rounds up to the same one.
-  whole_seconds = try seconds.ceil().to_int(0, too_many_hours * 3600)
+  claim if result is some(minutes) { is_rounded_up(minutes, seconds, step) }
+
+  // It's only refused if every multiple under 1,000 hours is too early.
+  claim if result is none and seconds >= 0.0 {
+    every minutes in 0..60_000 {
+      if minutes % step == 0 { F64(60 * minutes) < seconds }
+    }
+  }
+
+  if not (0.0 <= seconds <= F64(too_many_hours * 3600)) { return none }
+
+  // Whole numbers this small are floats, so the time as it prints rounds up to the same one. This
+  // would be `ceil`, but the prover only follows `floor`.
+  below = Int(seconds.floor())
+  whole_seconds = if F64(below) < seconds { below + 1 } else { below }
   SettingMinutes.of(whole_seconds.ceil_div(60).round_up(step))
 }
