@@ -2,7 +2,8 @@
 
 Estimates how long the center of a round fruit takes to cool to a target temperature. It treats the
 fruit as a uniform sphere, sums the series for radial heat conduction, and gives an upper bound on
-the error. It can also chart the whole fruit's temperatures, and hold its surface to a limit.
+the error. It can also chart the whole fruit's temperatures, hold its surface to a limit, and say
+what to set the cooler's timer to.
 
 Build it with `stet build`, which writes tmp/main. For a melon of 8 cm radius:
 
@@ -25,14 +26,15 @@ Build it with `stet build`, which writes tmp/main. For a melon of 8 cm radius:
 | `--warming`, to warm the fruit and not cool it | It takes no value |
 | `--surface-limit`, the coldest that the surface may get, or with `--warming` the warmest | °C |
 | `--chart`, to list the fruit's temperatures at that step | whole minutes |
+| `--timer`, to give the setting for a timer with that step | whole minutes |
 
 Without `--warming`, air that's warmer than the fruit is refused, since `--start` and `--air` may be
 swapped. With it, air that's colder than the fruit is refused.
 
 It exits with 0 for an answer, 1 if it can't meet the tolerance, and 2 for a bad option, air or a
-limit on the wrong side, a target that's never reached or a chart that's too long. It exits with 3
-if the surface would pass its limit, with 1 too for numbers that it can't compute with, and with 101
-if it can't write its output. The reason goes to standard error.
+limit on the wrong side, a target that's never reached, or a chart or a timer setting that's too
+long. It exits with 3 if the surface would pass its limit, with 1 too for numbers that it can't
+compute with, and with 101 if it can't write its output. The reason goes to standard error.
 
 ## The whole fruit
 `--surface-limit T` only gives a time if the surface hasn't passed T by then. T has to be colder
@@ -61,6 +63,23 @@ The two options work alone, together and with `--warming`, and never change the 
 Their temperatures have 2 decimals, or more if the tolerance is finer, and are rounded to nearest.
 If they can't be worked out that closely, as in the melon's chart at 11 decimals, it exits with 1.
 
+## The timer
+`--timer N` rounds the printed time up to a multiple of N minutes, for a timer that's set in steps.
+With `--timer 15`, the melon's answer gains this line:
+
+    Set the timer to 5 h 15 min (center then 6.72 °C)
+
+By then the center may be past the target by more than the tolerance, so its temperature is shown,
+with a chart's decimals and rounding. If that can't be worked out closely enough, it exits with 1.
+A setting of 1,000 hours or more is refused with 2. The line comes last, apart from a chart, and the
+other lines and the chart are still about the printed time.
+
+The cooler runs until the timer stops it, so a surface limit has to be kept until then too, and
+suggested air allows for that. With `--air -4.1 --surface-limit -0.8`, the melon gets a setting for
+`--timer 15`, but `--timer 60` exits with 3:
+
+    cooltime: can't keep the surface limit of -0.8 °C: the surface would be at -1.11 °C at the --timer setting, 4 h 0 min. To keep it, use --air -3.7
+
 ## What the bounds mean
 At the printed time, the sphere's center has reached the target, and is past it by no more than
 the last line says. The bounds are on temperature, and not on time: where the center barely moves,
@@ -78,20 +97,20 @@ add up to 1, since the fruit starts at one temperature throughout, and the eigen
 the terms left out come to no more than exp(-λ² Fo) of the starting difference from the air, with
 the λ of the first of them.
 
-For the chart and the surface line, terms are added until that's a millionth of a unit of the last
-decimal, which takes hundreds at a very early row. The bound, or the center's own, goes into each
-temperature's interval, along with the rounding. A temperature is only shown if its whole interval
-is within 0.51 of a unit of it. A limit is only kept if the whole interval is short of it, or if
-it's at or beyond the air temperature. The surface only moves toward the air temperature, so it has
-then kept the limit all along.
+For the chart, the surface line and the timer, terms are added until that's a millionth of a unit of
+the last decimal, which takes hundreds at a very early row. The bound, or the center's own, goes
+into each temperature's interval, along with the rounding. A temperature is only shown if its whole
+interval is within 0.51 of a unit of it. A limit is only kept if the whole interval is short of it,
+or if it's at or beyond the air temperature. The surface only moves toward the air temperature, so
+it has then kept the limit all along.
 
 ## How it's checked
 **Proved, for every input:**
 - A time is only printed for warming if `--warming` was given, and for cooling if it wasn't.
 - Once the options are read, air on the wrong side ends the command with 2, whatever the target and
   the tolerance are. Any other air goes on to the calculation, which doesn't see `--warming`, and a
-  time that it finds is printed, unless the limit or the chart is refused. Without those options,
-  nothing is added to its five lines. The refusals' wording is only tested.
+  time that it finds is printed, unless the limit, the chart or the timer is refused. Without those
+  options, nothing is added to its five lines. The refusals' wording is only tested.
 - The calculation rejects a target exactly when it's outside the range or is the air temperature,
   and the reason that's chosen is true.
 - The command can't panic. The calculation always ends, and none of the numbers that it returns is a
@@ -109,6 +128,10 @@ then kept the limit all along.
 - Each temperature for the chart or the surface line comes from that working for its own place and
   time, and a chart has at most 1,000 rows. Which rows it has, and turning them into text, are only
   tested.
+- The timer's setting is the first multiple of its step that isn't before the time, and is only too
+  long if no such multiple is under 1,000 hours. By that same working, the center has reached the
+  target by then, the surface has kept any limit as above, and the temperature that goes with the
+  setting is the center's at that moment. Turning them into the timer's line is only tested.
 - The hours, minutes and seconds add up to the time, to the whole second. Its decimals are copied
   as text, which is only tested.
 - An interval's sum, difference, product, quotient and square root contain the exact answer for all
@@ -121,17 +144,18 @@ then kept the limit all along.
 its error bounds are within the tolerance, and a tolerance that's refused as too fine is below the
 bound that's reported. A time or a bound that's rounded up to fewer figures is above the original,
 or else it keeps all its figures. Before it's rounded to 4 figures, the Biot number is within 0.001%
-of the one for the inputs, or else there's no answer. A temperature in the chart or the surface line
-is within 0.51 of a unit of its whole interval, and has the fewest decimals, from 2 to 324, whose
-unit is within the tolerance. Air is only suggested once it has been tried, and has got a time that
-keeps the limit, and the next tenth has been tried and hasn't.
+of the one for the inputs, or else there's no answer. A temperature in the chart, the surface line or
+the timer's line is within 0.51 of a unit of its whole interval, and has the fewest decimals, from 2
+to 324, whose unit is within the tolerance. Air is only suggested once it has been tried, and has
+got a time that keeps the limit, as does its setting if that's under 1,000 hours, and the next tenth
+has been tried and hasn't.
 
 **Where the proofs stop.** They're about floats and intervals, and the prover knows nothing of heat,
 π or the exponential. That the bounds and the temperatures are true of a real sphere, the time never
 early and the limit kept, also rests on these, which are argued in the comments and **only tested:**
 - The series solve the heat equation, the terms left out are within the two bounds above, and the
-  surface only moves toward the air temperature. Tests use a textbook table, the method of images
-  and a direct solution of the heat equation.
+  center and the surface only move toward the air temperature. Tests use a textbook table, the
+  method of images and a direct solution of the heat equation.
 - Each term's eigenvalue, coefficient and weights contain the exact ones. The claims take the terms
   from the program's own code. Tests compare the eigenvalues, their equation and its continued
   fraction with exact fractions, and the coefficients and weights with the textbook formulas.
@@ -141,6 +165,6 @@ early and the limit kept, also rests on these, which are argued in the comments 
 **Also only tested:** That ordinary inputs get an answer, since a program that always gave up would
 meet the claims; that it comes promptly, with a finite time; that a limit is only refused if the
 surface passes it or very nearly does; that air is found to suggest; the order and the exit codes of
-the limit's and the chart's refusals; and the reading and printing. test/true_bounds.py and
-test/whole_fruit.py compare the printed numbers with the series in 70 digits, and test/extremes.py
-tries numbers at the ends of the floats' range.
+the limit's, the chart's and the timer's refusals; and the reading and printing.
+test/true_bounds.py, test/whole_fruit.py and test/timer.py compare the printed numbers with the
+series in 70 digits, and test/extremes.py tries numbers at the ends of the floats' range.
