@@ -1,0 +1,53 @@
+# Reviews
+
+## 2027-01-06, of 666097b
+I found one minor bug, and no wrong time, bound, temperature or setting.
+
+Below, "the melon" is `--radius 0.08 --conductivity 0.6 --diffusivity 1.4e-7
+--transfer-coefficient 25 --start 30 --air 2 --target 7`. An option that follows it replaces its own.
+
+### What I tried
+- 5,000 random commands, against a 35-digit inverse Laplace transform that uses no eigenvalues. They
+  mixed cooling and warming, limits at the surface's own temperature, charts near 1,000 rows and
+  timers, with targets next to the start and the air, and tolerances from 1e-9 to 10. I checked the
+  time, the total bound, the temperatures, the rows, the setting, the exit code and the suggested
+  air. The slowest took 0.08 s.
+- 15,000 commands with round numbers for real fruit, in which I followed each suggestion of air, and
+  tried nearby tenths where there was none. A third had tolerances from 1e-10 to 1e-12, and for
+  those I also gave back the finest bound that was offered, which was always accepted.
+- Odd numbers and steps (`nan`, `0,08`, `1e400`, `15.0`, 2^63, bytes that aren't UTF-8), repeated
+  and misspelled options, and a full or closed standard output.
+
+### Bug
+**With `--timer` and a very fine tolerance, the air that's suggested can get no time.**
+- Input: the melon with `--air -5 --surface-limit -0.8 --timer 30 --tolerance 1e-12`.
+- Right answer: exit 3, suggesting air with which that command gets a time, such as `--air -3.5`.
+  NOTES.md promises that, and excuses only a chart and a setting that's too long.
+- What it did: it said "To keep it, use --air -3.7". With that air, the same command exits with 1:
+  "can't work out the fruit's temperatures closely enough to show 12 decimals". So does -3.6.
+- I saw it 28 times, all at 1e-12, so an operator is unlikely to meet it.
+
+### For the owner to decide
+NOTES.md or README.md allows each of these, but a user could be the worse for it.
+1. **With a coarse timer, the suggested air can cost a whole step.** The melon with
+   `--air -4.1 --surface-limit -0.8 --timer 120` is told to use -1.9, which takes 6 h and leaves the
+   center at 1.98 °C, for a target of 7. Air at -3.7 keeps the limit too, takes 4 h and leaves it at
+   6.08 °C. From `--air -5`, the program does suggest -3.7. Should it always suggest the working air
+   that's nearest to what was asked?
+2. **Air that's milder than the suggestion isn't always safe, and nothing says so.** With that limit
+   and timer, -3.7 keeps the limit, but -2.2 needs 6 h and takes the surface to -1.02 °C. The program
+   refuses -2.2 if it's asked, but an operator who adds a margin may not ask.
+3. **It can say that no air was found when some would do.** `--radius 0.01 --conductivity 0.5
+   --diffusivity 1.4e-7 --transfer-coefficient 5 --start 20 --air 0 --target 4 --surface-limit 3.95
+   --timer 120` gets no suggestion, though `--air 3.1` gets a setting. I only saw this with a timer
+   and a limit within a tenth of a degree of the target.
+4. **Suggested air can need a setting that's refused as too long.** The melon with
+   `--radius 1.4 --air -5 --surface-limit 6 --timer 15` is told to use 6.0, which exits with 2.
+5. **A target very near the start gets a longer wait than it needs.** The melon with
+   `--target 29.9999999` gets 1234.84 s, and with `--tolerance 1e-10` gets 594.733 s.
+6. **A limit that's only passed by the setting gives no answer at all,** which the timer's ticket
+   didn't ask for. That's the open question in NOTES.md, and its example runs as it says.
+
+### A slip in README.md
+It said that the melon's chart can't be shown at 11 decimals. With its `--chart 120` it can, and
+it's refused at 12.
