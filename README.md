@@ -61,7 +61,7 @@ and at the printed time. Its columns are parted by tabs, for pasting into a spre
 
 The two options work alone, together and with `--warming`, and never change the first five lines.
 Their temperatures have 2 decimals, or more if the tolerance is finer, and are rounded to nearest.
-If they can't be worked out that closely, as in the melon's chart at 11 decimals, it exits with 1.
+If they can't be worked out that closely, as in the melon's chart at 12 decimals, it exits with 1.
 
 ## The timer
 `--timer N` rounds the printed time up to a multiple of N minutes, for a timer that's set in steps.
@@ -105,66 +105,74 @@ or if it's at or beyond the air temperature. The surface only moves toward the a
 it has then kept the limit all along.
 
 ## How it's checked
+The proofs are about the series, worked out from your numbers with every rounding allowed for
+(src/sphere.stet). So in the first two lists, "the center" and "the surface" mean what the series
+says of them. **That the series is true of a real sphere is only tested.** So are reading your
+options, and turning the results into the text that you see.
+
 **Proved, for every input:**
-- A time is only printed for warming if `--warming` was given, and for cooling if it wasn't.
-- Once the options are read, air on the wrong side ends the command with 2, whatever the target and
-  the tolerance are. Any other air goes on to the calculation, which doesn't see `--warming`, and a
-  time that it finds is printed, unless the limit, the chart or the timer is refused. Without those
-  options, nothing is added to its five lines. The refusals' wording is only tested.
-- The calculation rejects a target exactly when it's outside the range or is the air temperature,
-  and the reason that's chosen is true.
-- The command can't panic. The calculation always ends, and none of the numbers that it returns is a
-  NaN.
-- The bounds are the ones for the time and the count of terms that come with them. If the series is
-  worked out afresh for those, in interval arithmetic (src/sphere.stet), the first term left out is
-  within the first bound, and the center's distance from the target is within the second.
-- By that same working, the center has reached the target before the time that's given. The time is
-  0 s exactly when the target is the starting temperature.
-- The time is one at which the terms that were used have only just reached the target, rounded up
-  to 6 figures or more. More terms may shorten it. How much the rounding adds is only tested.
-- With a limit, a time is only printed if by that same working the surface is short of the limit at
-  that time, or the limit is at or beyond the air temperature. Such a limit is never said to be
-  passed. A limit is refused for its side exactly when it isn't beyond the target.
-- Each temperature for the chart or the surface line comes from that working for its own place and
-  time, and a chart has at most 1,000 rows. Which rows it has, and turning them into text, are only
-  tested.
-- The timer's setting is the first multiple of its step that isn't before the time, and is only too
-  long if no such multiple is under 1,000 hours. By that same working, the center has reached the
-  target by then, the surface has kept any limit as above, and the temperature that goes with the
-  setting is the center's at that moment. Turning them into the timer's line is only tested.
-- The hours, minutes and seconds add up to the time, to the whole second. Its decimals are copied
-  as text, which is only tested.
-- An interval's sum, difference, product, quotient and square root contain the exact answer for all
-  the floats in their operands, through overflow and underflow. Its exponential leaves two floats of
-  room beyond `F64.exp` at each end.
-- The search for a time or an eigenvalue ends on two neighboring floats, between which its test
-  turns, unless it has run to an end of its range.
+- You only get a warming time with `--warming`, and a cooling time without it. Air on the wrong side
+  exits with 2, whatever the target and the tolerance are. No other air is refused for its side.
+- A target is rejected exactly when it's outside the range from the start to the air, or is the air
+  temperature. The reason that's chosen is true.
+- The center has reached the target by the time that you're given. That time is 0 s exactly when the
+  target is the starting temperature.
+- Both error bounds are for that very time. One is at least the first term left out, and the other
+  at least the center's distance from the target. That the first term left out covers all the rest
+  is argued above, and only tested.
+- The time is a moment at which the terms that were used just reach the target, rounded up to 6
+  figures or more. More terms may shorten it. How much the rounding adds is only tested.
+- The hours, minutes and seconds add up to the time, to the whole second.
+- A time that's found is printed, unless the limit, the chart or the timer is refused. Without those
+  options, nothing is added to its five lines.
+- The timer's setting is the first multiple of your step that isn't before the time, so the center
+  has reached the target by then. It's only refused as too long if it would be 1,000 hours or more.
+- You only get a time or a setting by which the surface hasn't passed your limit. A limit at or
+  beyond the air temperature is never said to be passed.
+- A limit is refused for its side exactly when it isn't colder than the target, or with `--warming`
+  warmer.
+- Each temperature in the chart, the surface line or the timer's line is the one for its own place
+  and time. A chart has at most 1,000 rows. Which rows it has is only tested.
+- The command can't crash. The search for the time always ends, and neither the time nor a bound is
+  ever a NaN.
+- The arithmetic allows for its own rounding, even through overflow and underflow: each sum,
+  difference, product, quotient and square root is a range that contains the exact answer.
 
-**Checked on every run,** with a proof that no path skips the check: A time is only given if both of
-its error bounds are within the tolerance, and a tolerance that's refused as too fine is below the
-bound that's reported. A time or a bound that's rounded up to fewer figures is above the original,
-or else it keeps all its figures. Before it's rounded to 4 figures, the Biot number is within 0.001%
-of the one for the inputs, or else there's no answer. A temperature in the chart, the surface line or
-the timer's line is within 0.51 of a unit of its whole interval, and has the fewest decimals, from 2
-to 324, whose unit is within the tolerance. Air is only suggested once it has been tried, and has
-got a time that keeps the limit, as does its setting if that's under 1,000 hours, and the next tenth
-has been tried and hasn't.
+**Checked on every run,** with a proof that the check is never skipped:
+- You only get a time if both error bounds are within your tolerance. If a tolerance is refused as
+  too fine, the bound in the reason is larger than it.
+- Shortening a time or a bound to fewer figures never lowers it.
+- The Biot number is within 0.001% before it's rounded to 4 figures, or else there's no answer.
+- A temperature is only shown if it's right to within 0.51 of a unit of its last decimal. It has 2
+  decimals, or the fewest more that make that unit no larger than your tolerance.
+- Air is only suggested once it has been tried: it gets a time that keeps your limit, as does any
+  timer setting under 1,000 hours. The next harsher tenth has been tried too, and failed.
 
-**Where the proofs stop.** They're about floats and intervals, and the prover knows nothing of heat,
-π or the exponential. That the bounds and the temperatures are true of a real sphere, the time never
-early and the limit kept, also rests on these, which are argued in the comments and **only tested:**
-- The series solve the heat equation, the terms left out are within the two bounds above, and the
-  center and the surface only move toward the air temperature. Tests use a textbook table, the
-  method of images and a direct solution of the heat equation.
-- Each term's eigenvalue, coefficient and weights contain the exact ones. The claims take the terms
-  from the program's own code. Tests compare the eigenvalues, their equation and its continued
-  fraction with exact fractions, and the coefficients and weights with the textbook formulas.
-- `F64.exp` is off by less than one unit in the last place, as Stet documents, and what holds for
-  the floats in an interval holds for the real numbers between them.
+That last check leaves out the chart, the setting's length and the center's temperature at the
+setting, so a command with the suggested air can still be refused for those. Nor does it look at
+other air. With `--timer`, harsher air may work too and be a whole step quicker, and milder air may
+need another step and pass the limit. So run the command again with the air that you mean to use.
 
-**Also only tested:** That ordinary inputs get an answer, since a program that always gave up would
-meet the claims; that it comes promptly, with a finite time; that a limit is only refused if the
-surface passes it or very nearly does; that air is found to suggest; the order and the exit codes of
-the limit's, the chart's and the timer's refusals; and the reading and printing.
+**Only tested: that the series is true of a real sphere.** The prover knows nothing of heat, π or
+the exponential, so these are argued in the comments:
+- The series solve the heat equation, the terms left out are within the two bounds under "What the
+  bounds mean", and the center and the surface only move toward the air temperature. Tests use a
+  textbook table, the method of images and a direct solution of the heat equation.
+- Each term's eigenvalue, coefficient and weights are right. The proofs take these from the
+  program's own code, so they wouldn't catch a slip there. Tests compare them with exact fractions
+  and the textbook formulas.
+- `F64.exp` is off by less than one unit in the last place, as Stet documents. The program is proved
+  to leave room for that much.
+- What's proved of the floats in a range also holds for the real numbers between them.
+
+**Also only tested:**
+- Ordinary inputs get an answer, promptly and with a finite time. A program that always said that it
+  couldn't compute one would meet the proofs.
+- A limit is only said to be passed if the surface passes it, or very nearly does.
+- Air is found to suggest, in whole tenths of a degree. With `--timer`, the search can miss air that
+  would do.
+- The limit's, the chart's and the timer's refusals come in the right order, with the right exit
+  codes.
+
 test/true_bounds.py, test/whole_fruit.py and test/timer.py compare the printed numbers with the
 series in 70 digits, and test/extremes.py tries numbers at the ends of the floats' range.
