@@ -5,9 +5,12 @@ import server/scenarios { CommandResult, run_command }
 const melon = "--radius 0.08 --conductivity 0.6 --diffusivity 1.4e-7 --transfer-coefficient 25 "
   + "--start 30 --air 2 --target 7"
 
-fn expect_answer(options: Str, lines: Str) {
+const freezing_warning = "cooltime: warning: in air below 0 °C the fruit may freeze, which this "
+  + "estimate leaves out. Give its freezing point as --surface-limit to check\n"
+
+fn expect_answer(options: Str, lines: Str, stderr: Str = "") {
   scenarios.run(main, autostart: false, () => {
-    expect run_command("{melon} {options}") == CommandResult { stdout: "{lines}\n" }
+    expect run_command("{melon} {options}") == CommandResult { stdout: "{lines}\n", stderr }
   })
 }
 
@@ -589,5 +592,20 @@ test "a timer doesn't change advice that still works" with scenarios {
     3,
     "can't keep the surface limit of -0.8 °C: the surface would be at -1.37 °C when the center is "
       + "ready. To keep it, use --air -4.1",
+  )
+}
+
+test "a melon whose surface would be near -12 °C gets its answer with a warning" with scenarios {
+  expect_answer(
+    "--air -20 --timer 15",
+    """
+      Time for the center to reach 7 °C: 9193.26 s (2 h 33 min 13.26 s)
+      Biot number: 3.333
+      Series terms used: 3
+      Error from the terms left out: at most 3.2e-10 °C
+      Error including rounding: at most 0.000016 °C (tolerance 0.01 °C)
+      Set the timer to 2 h 45 min (center then 4.86 °C)
+      """,
+    stderr: freezing_warning,
   )
 }
