@@ -61,6 +61,12 @@ fn refuse(code: u8, reason: Str) -> u8 {
   io.report(code, "cooltime: {system.unquoted_line(reason)}")
 }
 
+fn warn_of_freezing() {
+  claim Log.line called
+
+  Log.line("cooltime: warning: {system.unquoted_line(report.may_freeze)}")
+}
+
 // What the options ask for after the lines about the center.
 fn Options.extra_lines(self, estimate: Estimate) -> Text {
   claim if @surface_limit is none and @chart is none and @timer is none {
@@ -175,6 +181,18 @@ fn main() -> u8 {
         given.start <= given.target < given.air
       } else {
         given.air < given.target <= given.start
+      }
+    }
+  }
+
+  // A cooling time in air below 0 °C either keeps a limit, or comes after a warning of freezing.
+  claim before Console.print(_) {
+    any cli.read<Options> returned given {
+      if given.air < 0.0 and given.air < given.start {
+        warn_of_freezing called or any cooling.estimate(_, _) returned found {
+          given.surface_limit is some(temperature)
+            and sphere.surface_keeps(given.problem(), found.seconds, temperature, false)
+        }
       }
     }
   }

@@ -47,6 +47,9 @@ fn clock_parts(seconds: F64) -> (Int, Int, Int)? {
   (whole / 3600, whole / 60 % 60, whole % 60)
 }
 
+pub const may_freeze = "in air below 0 °C the fruit may freeze, which this estimate leaves out. "
+  + "Give its freezing point as --surface-limit to check"
+
 pub fn surface(temperature: Reading, kept: Limit) -> Text {
   "Surface at that time: {temperature} °C (limit {kept.temperature} °C)"
 }
