@@ -1,11 +1,7 @@
 # Notes
 
 ## Open questions about the spec
-- **What if the surface keeps its limit at the printed time, but passes it by the timer's setting?**
-  The timer's ticket would give the setting, and rule 8 forbids that. The rule is kept, so the
-  command is refused with 3. The melon with `--air -4.1 --surface-limit -0.8 --timer 60` is such a
-  case: its surface is at -0.74 °C at the printed time, and at -1.11 °C at 4 h 0 min. The program
-  could give the setting with a warning, if the owner would rather loosen the rule.
+None.
 
 ## Rules that must always hold
 1. The terms left out never change the center's temperature by more than the bound that I'm shown.
@@ -27,6 +23,8 @@
     has reached the target.
 11. The temperature in the timer's line is within my tolerance of the center's true one at that
     setting.
+12. I never get a cooling time for air below 0 °C without either my surface limit being kept or a
+    warning of freezing.
 
 ## Other rules
 - Without `--warming`, air that's warmer than the starting temperature is refused. The reason gives
@@ -57,6 +55,8 @@
 - The Biot number is worked out to within 0.001%, and rounded to 4 figures unless that would
   overflow. If underflow leaves it less certain than that, the program exits with 1, as above.
 - If an option is given twice, the last value counts.
+- The warning of freezing is written before the answer, even one of 0 s. If standard error can't be
+  written, the answer and its exit code stay the same.
 - `--surface-limit` is checked like the other temperatures. It has to be colder than the target, or
   with `--warming` warmer, or else the program exits with 2 and names it.
 - The limit is judged on the surface's unrounded temperature at the printed time, and at the timer's

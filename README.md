@@ -36,6 +36,13 @@ limit on the wrong side, a target that's never reached, or a chart or a timer se
 long. It exits with 3 if the surface would pass its limit, with 1 too for numbers that it can't
 compute with, and with 101 if it can't write its output. The reason goes to standard error.
 
+## Freezing
+Freezing and thawing are left out, so the times and bounds don't hold for fruit that does either.
+The program doesn't know your fruit's freezing point. So when it gives an answer for air below 0 °C,
+with neither `--surface-limit` nor `--warming`, it also writes this to standard error:
+
+    cooltime: warning: in air below 0 °C the fruit may freeze, which this estimate leaves out. Give its freezing point as --surface-limit to check
+
 ## The whole fruit
 `--surface-limit T` only gives a time if the surface hasn't passed T by then. T has to be colder
 than the target, or with `--warming` warmer. With `--air -4.1 --surface-limit -0.8`, the melon's
@@ -129,6 +136,8 @@ options, and turning the results into the text that you see.
   has reached the target by then. It's only refused as too long if it would be 1,000 hours or more.
 - You only get a time or a setting by which the surface hasn't passed your limit. A limit at or
   beyond the air temperature is never said to be passed.
+- A cooling time for air below 0 °C either keeps your limit, or comes after the warning of freezing.
+  You get no warning with a limit, with `--warming`, for other air or with a refusal.
 - A limit is refused for its side exactly when it isn't colder than the target, or with `--warming`
   warmer.
 - Each temperature in the chart, the surface line or the timer's line is the one for its own place

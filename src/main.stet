@@ -197,6 +197,14 @@ fn main() -> u8 {
     }
   }
 
+  // No other answer gets that warning, and nor does a refusal.
+  claim after warn_of_freezing() returned _ { result == 0 and Console.print called }
+  claim before warn_of_freezing() {
+    any cli.read<Options> returned given {
+      given.air < 0.0 and given.surface_limit is none and not given.warming
+    }
+  }
+
   // Air on the wrong side is refused before the target or the tolerance is looked at. No other is.
   claim after cli.read<Options> returned given {
     is_wrong_side = if given.warming { given.air < given.start } else { given.air > given.start }
@@ -232,6 +240,10 @@ fn main() -> u8 {
       SettingTooLong(refused) => refuse(2, report.setting_too_long(refused))
       Inexact(refused) => refuse(1, report.inexact(refused))
     }
+  }
+
+  if problem.air < 0.0 and options.surface_limit is none and not options.warming {
+    warn_of_freezing()
   }
 
   Console.print(report.answer(problem, options.tolerance, estimate) + extra_lines)

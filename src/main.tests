@@ -59,6 +59,7 @@ test "a cherry in a blast chiller isn't left in for the rest of the minute" with
       Error from the terms left out: at most 1.5e-7 °C
       Error including rounding: at most 0.000036 °C (tolerance 0.01 °C)
       """,
+    stderr: freezing_warning,
   )
 }
 
@@ -608,4 +609,40 @@ test "a melon whose surface would be near -12 °C gets its answer with a warning
       """,
     stderr: freezing_warning,
   )
+}
+
+test "any answer for cooling in air below 0 °C, with no limit, has the warning" with scenarios {
+  air = each("-5e-324", "-0.1", "-273.15")
+  options = each("--target 7", "--target 30", "--chart 60", "--timer 15")
+  scenarios.run(main, autostart: false, () => {
+    answer = run_command("{melon} --air {air} {options}")
+    expect answer.exit_code == 0 and answer.stderr == freezing_warning
+  })
+}
+
+test "air at zero, a limit and warming get no warning" with scenarios {
+  options = each(
+    "--air 0",
+    "--air -0",
+    "--air -20 --surface-limit -20",
+    "--start -20 --air -1 --target -5 --warming",
+  )
+  scenarios.run(main, autostart: false, () => {
+    answer = run_command("{melon} {options}")
+    expect answer.exit_code == 0 and answer.stderr == ""
+  })
+}
+
+test "a refusal gets no warning" with scenarios {
+  options = each(
+    "--start -30",
+    "--target -20",
+    "--tolerance 1e-20",
+    "--radius 8 --chart 60",
+    "--timer 60000",
+  )
+  scenarios.run(main, autostart: false, () => {
+    refused = run_command("{melon} --air -20 {options}")
+    expect refused.exit_code != 0 and not refused.stderr.contains("warning")
+  })
 }

@@ -2,6 +2,7 @@
 """Gives the built program, $PROGRAM, numbers from the ends of the floats' range.
 
 Each run has to end promptly, with a finite answer or one line that says why there's none.
+An answer has nothing on standard error but the warning of freezing, where that's due.
 """
 import os
 import random
@@ -15,6 +16,16 @@ CELSIUS += ["30", "1e300", "1.7976931348623157e308"]
 NAMES = ["radius", "conductivity", "diffusivity", "transfer-coefficient", "tolerance"]
 MINUTES = ["1", "1000000", "9223372036854775807"]
 STEPS = ["1", "59999", "9223372036854775807"]
+FREEZING = (
+    "cooltime: warning: in air below 0 °C the fruit may freeze, which this estimate leaves out. "
+    "Give its freezing point as --surface-limit to check\n"
+)
+
+
+def warning_for(options):
+    given = dict(option.partition("=")[::2] for option in options)
+    is_due = float(given["--air"]) < 0 and not given.keys() & {"--surface-limit", "--warming"}
+    return FREEZING if is_due else ""
 
 
 def run(options):
@@ -22,6 +33,7 @@ def run(options):
         [os.environ["PROGRAM"], *options], capture_output=True, encoding="utf-8", timeout=10
     )
     assert not re.search("NaN|Infinity", result.stdout + result.stderr), result
+    assert result.returncode != 0 or result.stderr == warning_for(options), result
     return result
 
 
@@ -30,7 +42,7 @@ def check_whole_fruit(options, answer, rng):
     limit, chart = f"--surface-limit={rng.choice(CELSIUS)}", f"--chart={rng.choice(MINUTES)}"
     result = run(options + rng.choice([[limit], [chart], [limit, chart]]))
     if result.returncode == 0:
-        assert result.stdout.startswith(answer) and not result.stderr, result
+        assert result.stdout.startswith(answer), result
     else:
         reason = {1: "can't work out", 2: "--(surface-limit|chart)", 3: "can't keep"}
         assert re.fullmatch(f"cooltime: {reason[result.returncode]}.*\n", result.stderr), result
@@ -43,7 +55,7 @@ def check_timer(options, answer, rng):
     timer, limit = f"--timer={rng.choice(STEPS)}", f"--surface-limit={rng.choice(CELSIUS)}"
     result = run(options + rng.choice([[timer], [timer, limit]]))
     if result.returncode == 0:
-        assert result.stdout.startswith(answer) and not result.stderr, result
+        assert result.stdout.startswith(answer), result
         assert result.stdout.splitlines()[-1].startswith("Set the timer to "), result
     else:
         reason = {1: "can't work out", 2: "--(surface-limit|timer)", 3: "can't keep"}
@@ -63,7 +75,7 @@ for _ in range(1000):
         options.append("--warming")
     result = run(options)
     if result.returncode == 0:
-        assert result.stdout.startswith("Time for") and not result.stderr, result
+        assert result.stdout.startswith("Time for"), result
         for _ in range(5):
             whole_fruit_codes.add(check_whole_fruit(options, result.stdout, whole_fruit_rng))
             timer_codes.add(check_timer(options, result.stdout, timer_rng))
