@@ -21,6 +21,18 @@ fn expect_refusal(options: Str, code: u8, message: Str) {
   })
 }
 
+fn expect_advice(options: Str, advice: Str) {
+  scenarios.run(main, autostart: false, () => {
+    refused = run_command("{melon} {options}")
+    expect refused.exit_code == 3 and refused.stdout == ""
+    expect refused.stderr.ends_with(". {advice}\n")
+  })
+}
+
+fn expect_suggestion(options: Str, air: Str) {
+  expect_advice(options, "To keep it, use --air {air}")
+}
+
 test "a melon" with scenarios {
   expect_answer(
     "",
@@ -645,4 +657,15 @@ test "a refusal gets no warning" with scenarios {
     refused = run_command("{melon} --air -20 {options}")
     expect refused.exit_code != 0 and not refused.stderr.contains("warning")
   })
+}
+
+test "air that would need too long a setting isn't suggested" with scenarios {
+  expect_advice(
+    "--radius 1.4 --air -5 --surface-limit 6 --timer 15",
+    "No air in whole tenths of a degree was found that keeps it",
+  )
+}
+
+test "air whose center can't be worked out at the setting isn't suggested" with scenarios {
+  expect_suggestion("--air -5 --surface-limit -0.8 --timer 30 --tolerance 1e-12", "-3.5")
 }
