@@ -117,6 +117,15 @@ fn Options.extra_lines(self, estimate: Estimate) -> Text {
   lines + chart_lines
 }
 
+// The same command, with this air and less any chart, gets an answer. These are main's own steps.
+spec fn Options.works_in(self, air: F64) -> Bool {
+  valid = Celsius.of(air) else return false
+  changed = Options { ..self, air: valid, chart: none }
+  not changed.problem().goes_against(changed.direction())
+    and cooling.estimate(changed.problem(), changed.tolerance) returns found
+    and changed.extra_lines(found) returns _
+}
+
 fn main() -> u8 {
   // An answer is only printed for an estimate that succeeded, for the options that were read. It's
   // that estimate's answer, and then the extra lines for it. The surface has kept any limit.
@@ -153,6 +162,13 @@ fn main() -> u8 {
             given.timer,
           )
         }
+    }
+  }
+
+  // Air that's suggested gets an answer.
+  claim before report.passed(_, suggested) {
+    any cli.read<Options> returned given {
+      if suggested is some(air) { given.works_in(air) }
     }
   }
 
