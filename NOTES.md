@@ -25,6 +25,7 @@ None.
     setting.
 12. I never get a cooling time for air below 0 °C without either my surface limit being kept or a
     warning of freezing.
+13. If I run the same command with the air that's suggested, less any chart, I get an answer.
 
 ## Other rules
 - Without `--warming`, air that's warmer than the starting temperature is refused. The reason gives
@@ -71,8 +72,7 @@ None.
   harsher than the air that was refused.
 - If the limit is only passed by the setting, the reason gives the setting and the surface's
   temperature then, and names `--timer`. If it's passed by the printed time, the reason is the one
-  without `--timer`, unless the air in that would pass the limit by its own setting. Like a chart's
-  length, a setting that's too long doesn't stop air from being suggested.
+  without `--timer`, unless the air in that would pass the limit by its own setting.
 - `--chart` takes whole minutes, 1 or more, read as a 64-bit integer. It has a row for each multiple
   strictly before the printed time, and then `end`. More than 1,000 rows, counting `end`, exits with
   2 and names it.

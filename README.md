@@ -154,13 +154,12 @@ options, and turning the results into the text that you see.
 - The Biot number is within 0.001% before it's rounded to 4 figures, or else there's no answer.
 - A temperature is only shown if it's right to within 0.51 of a unit of its last decimal. It has 2
   decimals, or the fewest more that make that unit no larger than your tolerance.
-- Air is only suggested once it has been tried: it gets a time that keeps your limit, as does any
-  timer setting under 1,000 hours. The next harsher tenth has been tried too, and failed.
+- Air is only suggested once it has been tried: the same command with that air, less any chart, gets
+  an answer that keeps your limit. The next harsher tenth has been tried too, and failed.
 
-That last check leaves out the chart, the setting's length and the center's temperature at the
-setting, so a command with the suggested air can still be refused for those. Nor does it look at
-other air. With `--timer`, harsher air may work too and be a whole step quicker, and milder air may
-need another step and pass the limit. So run the command again with the air that you mean to use.
+That last check doesn't look at other air. With `--timer`, harsher air may work too and be a whole
+step quicker, and milder air may need another step and pass the limit. So run the command again with
+the air that you mean to use.
 
 **Only tested: that the series is true of a real sphere.** The prover knows nothing of heat, π or
 the exponential, so these are argued in the comments:

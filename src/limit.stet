@@ -6,7 +6,7 @@ import ./problem { Celsius, Direction, Positive, Problem }
 import ./reading { Reading }
 import ./sphere
 import ./thermometer { Inexact, Thermometer }
-import ./timer { SettingMinutes }
+import ./timer { SettingMinutes, Timer }
 
 // The coldest that the surface may get when it's cooled, or the warmest when it's warmed.
 pub data Limit { temperature: Celsius, direction: Direction }
@@ -125,6 +125,7 @@ type Tenths = Int where -max_tenths - 1 <= it <= max_tenths + 1
 pub fn Limit.suggested_air(self, problem: Problem, tolerance: Positive, step: Minutes?) -> F64? {
   claim terminates
   claim if result is some(air) { @is_kept_in(air, problem, tolerance, step) }
+  claim if result is some(air) { @gives_time(problem, tolerance, step, air) }
   claim if result is some(air) {
     any tenths in -max_tenths..=max_tenths + 1 {
       identical(air, @air(tenths)) and not @gives_time(problem, tolerance, step, @air(tenths - 1))
@@ -143,6 +144,7 @@ pub fn Limit.suggested_air(self, problem: Problem, tolerance: Positive, step: Mi
 fn Limit.search_for_air(self, problem: Problem, tolerance: Positive, step: Minutes?) -> F64? {
   claim terminates
   claim if result is some(air) { @is_kept_in(air, problem, tolerance, step) }
+  claim if result is some(air) { @gives_time(problem, tolerance, step, air) }
   claim if result is some(air) {
     any tenths in -max_tenths..=max_tenths + 1 {
       identical(air, @air(tenths)) and not @gives_time(problem, tolerance, step, @air(tenths - 1))
@@ -211,17 +213,23 @@ pub spec fn Limit.is_kept_in(
     }
 }
 
-// Whether the command would give a time with this air, and no chart. Of the timer's refusals, only
-// the limit's counts.
-fn Limit.gives_time(self, problem: Problem, tolerance: Positive, step: Minutes?, air: F64) -> Bool {
+// Whether the command would give a time with this air, and no chart.
+pub fn Limit.gives_time(
+  self,
+  problem: Problem,
+  tolerance: Positive,
+  step: Minutes?,
+  air: F64,
+) -> Bool {
   claim if result { @is_kept_in(air, problem, tolerance, step) }
 
   changed = Problem { ..problem, air: Celsius.of(air) else return false }
   if changed.goes_against(@direction) { return false }
   estimate = cooling.estimate(changed, tolerance) catch _ { return false }
   _ = @check(changed, tolerance, estimate.seconds) catch _ { return false }
-  if step is some(minutes) and timer.setting_for(estimate.seconds, minutes) is some(setting) {
-    @check_setting(changed, tolerance, setting) catch _ { return false }
+  if step is some(minutes) {
+    setting = Timer.new(changed, tolerance, estimate.seconds, minutes) catch _ { return false }
+    @check_setting(changed, tolerance, setting.minutes) catch _ { return false }
   }
 
   true

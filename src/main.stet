@@ -58,6 +58,8 @@ table exit_code(refusal: Refusal) -> u8 {
 }
 
 fn refuse(code: u8, reason: Str) -> u8 {
+  claim result == code
+
   io.report(code, "cooltime: {system.unquoted_line(reason)}")
 }
 
@@ -124,6 +126,14 @@ spec fn Options.works_in(self, air: F64) -> Bool {
   not changed.problem().goes_against(changed.direction())
     and cooling.estimate(changed.problem(), changed.tolerance) returns found
     and changed.extra_lines(found) returns _
+}
+
+// The search for air judges it just as the command does.
+proof fn search_agrees(options: Options, limit: Limit, air: F64) {
+  require options.limit() is some(given) and identical(given, limit)
+
+  claim limit.gives_time(options.problem(), options.tolerance, options.timer, air)
+    == options.works_in(air)
 }
 
 fn main() -> u8 {
@@ -250,6 +260,10 @@ fn main() -> u8 {
       WrongSide(refused) => refuse(2, report.wrong_limit(problem, refused))
       Passed(refused) => {
         air = refused.limit.suggested_air(problem, options.tolerance, options.timer)
+        if air is some(suggested) {
+          proof search_agrees(options, refused.limit, suggested)
+        }
+
         refuse(3, report.passed(refused, air))
       }
       TooLong(refused) => refuse(2, report.too_long(refused))

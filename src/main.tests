@@ -534,7 +534,7 @@ test "every other refusal comes before the setting's length" with scenarios {
     Refused.all.map(refused => "{refused.options}") + [
       "--warming",
       "--surface-limit 8",
-      "--air -5 --surface-limit -0.8",
+      "--air -5 --surface-limit 6.99",
       "--radius 8 --chart 60",
       "--tolerance 2e-13 --chart 60",
     ]
@@ -544,6 +544,16 @@ test "every other refusal comes before the setting's length" with scenarios {
     expect untimed.exit_code != 0
     expect run_command("{melon} {options} --timer 60000") == untimed
   })
+}
+
+test "a limit that's passed comes before the setting's length, which no air can mend"
+    with scenarios {
+  expect_refusal(
+    "--air -5 --surface-limit -0.8 --timer 60000",
+    3,
+    "can't keep the surface limit of -0.8 °C: the surface would be at -1.37 °C when the center is "
+      + "ready. No air in whole tenths of a degree was found that keeps it",
+  )
 }
 
 test "a center that can't be worked out at the setting is refused" with scenarios {

@@ -2,7 +2,8 @@
 """Gives the built program, $PROGRAM, numbers from the ends of the floats' range.
 
 Each run has to end promptly, with a finite answer or one line that says why there's none.
-An answer has nothing on standard error but the warning of freezing, where that's due.
+An answer has nothing on standard error but the warning of freezing, where that's due. Air that's
+suggested has to get an answer.
 """
 import os
 import random
@@ -34,6 +35,9 @@ def run(options):
     )
     assert not re.search("NaN|Infinity", result.stdout + result.stderr), result
     assert result.returncode != 0 or result.stderr == warning_for(options), result
+    if suggestion := re.search(r"use --air (\S+)\n", result.stderr):
+        unchanged = [option for option in options if not option.startswith("--chart")]
+        assert run([*unchanged, f"--air={suggestion[1]}"]).returncode == 0, result
     return result
 
 

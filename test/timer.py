@@ -61,7 +61,7 @@ def check_limit(case, step, limit):
         suggestion = re.search(r"--air (\S+)\n", result.stderr)
         if suggestion:
             air = Decimal(suggestion[1])
-            assert check_limit({**case, "air": air}, step, limit) != 3, context
+            assert check_limit({**case, "air": air}, step, limit) == 0, context
             harsher = run({**case, **options, "air": air - milder(case) * Decimal("0.1")})
             assert harsher.returncode != 0 and not harsher.stdout, context
         else:
