@@ -679,3 +679,39 @@ test "air that would need too long a setting isn't suggested" with scenarios {
 test "air whose center can't be worked out at the setting isn't suggested" with scenarios {
   expect_suggestion("--air -5 --surface-limit -0.8 --timer 30 --tolerance 1e-12", "-3.5")
 }
+
+// Air works from -3.7 to -2.5, and from -1.9 up.
+const timed_melon = "--surface-limit -0.8 --timer 120"
+
+// Air works up to 49.3, and from 52.3 to 53.5.
+const timed_mango = "--radius 0.04 --conductivity 0.55 --start 26 --target 41 --warming "
+  + "--surface-limit 48 --timer 60"
+
+test "with a timer, the nearest air that works is suggested, milder or harsher" with scenarios {
+  (options, air) = each(
+    ("{timed_melon} --air -4.1", "-3.7"),
+    ("{timed_melon} --radius 0.02 --transfer-coefficient 10 --air -4.71 --timer 60", "-4.8"),
+    ("{timed_mango} --air 55.5", "53.5"),
+  )
+  expect_suggestion(options, air)
+}
+
+test "air is found even where only a narrow band of it works" with scenarios {
+  expect_suggestion(
+    "--radius 0.01 --conductivity 0.5 --transfer-coefficient 5 --start 20 --air 0 --target 4 "
+      + "--surface-limit 3.95 --timer 120",
+    "3.1",
+  )
+}
+
+test "a tie, judged in decimals, goes to the quicker air" with scenarios {
+  (options, air) = each(
+    ("{timed_melon} --air -2.2", "-2.5"),
+    ("{timed_mango} --air 50.8", "52.3"),
+
+    // One float milder, there's no tie.
+    ("{timed_melon} --air -2.1999999999999997", "-1.9"),
+    ("{timed_mango} --air 50.79999999999999", "49.3"),
+  )
+  expect_suggestion(options, air)
+}
