@@ -120,6 +120,31 @@ const max_tenths = 100_000_000_000_000_000
 // The search may step just past either end.
 type Tenths = Int where -max_tenths - 1 <= it <= max_tenths + 1
 
+// Whether `a` is as near to the given air as `b` is, with a tie going to the harsher. Halfway
+// between them is a + b twentieths.
+spec fn is_preferred(a: Int, b: Int, given_twentieths: Int) -> Bool {
+  a == b or if a < b { given_twentieths <= a + b } else { given_twentieths > a + b }
+}
+
+// If any air within 100 °C of the problem's gets a time, the air that's chosen is preferred to it.
+spec fn Limit.is_nearest(
+  self,
+  chosen: F64?,
+  problem: Problem,
+  tolerance: Positive,
+  step: Minutes,
+) -> Bool {
+  given = @twentieths(problem.air) else return true
+  every other: Tenths {
+    if (2 * other - given).abs() <= 100 * 20
+        and @gives_time(problem, tolerance, step, @air(other)) {
+      chosen is some(air) and any tenths: Tenths {
+        identical(air, @air(tenths)) and is_preferred(tenths, other, given)
+      }
+    }
+  }
+}
+
 // Air in whole tenths of a degree that gets a time, where air that's a tenth harsher doesn't. The
 // step is the timer's, if there is one.
 pub fn Limit.suggested_air(self, problem: Problem, tolerance: Positive, step: Minutes?) -> F64? {
@@ -131,6 +156,8 @@ pub fn Limit.suggested_air(self, problem: Problem, tolerance: Positive, step: Mi
       identical(air, @air(tenths)) and not @gives_time(problem, tolerance, step, @air(tenths - 1))
     }
   }
+
+  claim if step is some(minutes) { @is_nearest(result, problem, tolerance, minutes) }
 
   // Air that's refused even without the timer gets the same advice with it, if that still works.
   if step is not none and not @gives_time(problem, tolerance, none, problem.air) {
@@ -180,7 +207,15 @@ fn Limit.tenths(self, temperature: F64) -> Int? {
   (signed * 10.0).floor().to_int(-max_tenths, max_tenths)
 }
 
-// The float that those tenths are read as when they're typed.
+// Whole twentieths, counted the same way, but rounded toward the milder. The product can be off by
+// a float, so the rounding is settled by the float that the nearest twentieth is read as.
+fn Limit.twentieths(self, temperature: F64) -> Int? {
+  signed = if @direction == :cooling { temperature } else { -temperature }
+  nearest = try (signed * 20.0).round().to_int(-max_tenths, max_tenths)
+  if F64.from_decimal(5 * nearest, -2) < signed { nearest + 1 } else { nearest }
+}
+
+// The float that whole tenths are read as when they're typed.
 fn Limit.air(self, tenths: Tenths) -> F64 {
   F64.from_decimal(if @direction == :cooling { tenths } else { -tenths }, -1)
 }

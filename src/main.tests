@@ -1,4 +1,5 @@
 // These tests run the real main on a simulated machine.
+import random
 import server/scenarios { CommandResult, run_command }
 
 // A later option overrides an earlier one, so each case gives just what differs.
@@ -714,4 +715,57 @@ test "a tie, judged in decimals, goes to the quicker air" with scenarios {
     ("{timed_mango} --air 50.79999999999999", "49.3"),
   )
   expect_suggestion(options, air)
+}
+
+fn celsius(hundredths: Int) -> Celsius {
+  Celsius.of(F64.from_decimal(hundredths, -2)) else panic("it's above absolute zero")
+}
+
+fn Options.has_answer(self) -> Bool {
+  if @problem().goes_against(@direction()) { return false }
+  _ = @extra_lines(cooling.estimate(@problem(), @tolerance)) catch _ { return false }
+  true
+}
+
+// A slow model, for air in whole hundredths: it sorts every tenth within 100 °C, and tries each.
+fn Options.nearest_by_model(self, given: Int) -> Celsius? {
+  List
+    .filled_by(20_001, index => given - 10_000 + index)
+    .filter(air => air % 10 == 0)
+    .sorted_by(air => ((air - given).abs(), if @warming { -air } else { air }))
+    .map(air => celsius(air))
+    .first_where(air => Options { ..self, air }.has_answer())
+}
+
+test "with a timer, the air that's suggested is the slow model's" {
+  set_time_limit(120s)
+  var rng = random.new(1), harsher_count = 0, milder_count = 0
+  for _ in 0..150 {
+    warming = rng.below(2) == 0
+    milder = if warming { -1 } else { 1 }
+    limit = 700 - milder * (1 + rng.below(800))
+    air = limit - milder * (1 + rng.below(1500))
+    options = Options {
+      radius: F64(1 + rng.below(10)) / 100.0,
+      conductivity: 0.6,
+      diffusivity: 1.4e-7,
+      transfer_coefficient: F64(2 + rng.below(30)),
+      start: celsius(700 + milder * 2300),
+      air: celsius(air),
+      target: 7.0,
+      tolerance: [1.0, 0.01, 1e-12][rng.below(3)],
+      warming,
+      surface_limit: celsius(limit),
+      chart: none,
+      timer: 1 + rng.below(180),
+    }
+
+    if options.has_answer() { continue }
+    nearest = options.nearest_by_model(air) else continue
+    expect options.limit()?.suggested_air(options.problem(), options.tolerance, options.timer)
+      == nearest
+    if (nearest > options.air) == warming { harsher_count += 1 } else { milder_count += 1 }
+  }
+
+  expect harsher_count >= 5 and milder_count >= 50
 }
