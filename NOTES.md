@@ -26,6 +26,7 @@ None.
 12. I never get a cooling time for air below 0 °C without either my surface limit being kept or a
     warning of freezing.
 13. If I run the same command with the air that's suggested, less any chart, I get an answer.
+14. With a timer, if any air in whole tenths within 100 °C of mine works, I'm told the nearest.
 
 ## Other rules
 - Without `--warming`, air that's warmer than the starting temperature is refused. The reason gives
@@ -65,14 +66,15 @@ None.
   passes it exits with 3, and so may one that comes within a hundredth of a unit of the last
   decimal.
 - That reason gives the surface's temperature and the limit. It suggests air in whole tenths of a
-  degree, with which the same command, less any chart, gets a time, and with a tenth colder (with
-  `--warming`, warmer) doesn't. If no such air is found, it says so.
-- The wait jumps where the center takes more terms, and the setting jumps by whole steps, so more
-  than one air can fit that description. Any of them may be suggested, even one that's a little
-  harsher than the air that was refused.
+  degree that works, as rule 13 says, or else says that none was found.
+- Without `--timer`, air that's a tenth colder (with `--warming`, warmer) than the suggestion doesn't
+  work. The wait jumps where the center takes more terms, so more than one air can fit that
+  description. Any of them may be suggested, even one that's a little harsher than what was refused.
+- With `--timer`, nearness is judged by the shortest decimal that's read as the same float as my
+  air. So figures past about the 16th don't break a tie.
 - If the limit is only passed by the setting, the reason gives the setting and the surface's
   temperature then, and names `--timer`. If it's passed by the printed time, the reason is the one
-  without `--timer`, unless the air in that would pass the limit by its own setting.
+  without `--timer`, apart from its advice on air.
 - `--chart` takes whole minutes, 1 or more, read as a 64-bit integer. It has a row for each multiple
   strictly before the printed time, and then `end`. More than 1,000 rows, counting `end`, exits with
   2 and names it.

@@ -50,8 +50,9 @@ answer gains this line:
 
     Surface at that time: -0.74 °C (limit -0.8 °C)
 
-In air at -5 °C it's refused, and the reason suggests air in whole tenths of a degree. That air gets
-a time, and air that's a tenth colder (with `--warming`, warmer) doesn't:
+In air at -5 °C it's refused, and the reason suggests air in whole tenths of a degree. That air
+*works*: the same command with it, less any chart, gets an answer. Without `--timer`, air that's a
+tenth colder (with `--warming`, warmer) doesn't:
 
     cooltime: can't keep the surface limit of -0.8 °C: the surface would be at -1.37 °C when the center is ready. To keep it, use --air -4.1
 
@@ -86,6 +87,15 @@ suggested air allows for that. With `--air -4.1 --surface-limit -0.8`, the melon
 `--timer 15`, but `--timer 60` exits with 3:
 
     cooltime: can't keep the surface limit of -0.8 °C: the surface would be at -1.11 °C at the --timer setting, 4 h 0 min. To keep it, use --air -3.7
+
+With `--timer`, you're told the nearest air that works, in whole tenths, whether it's milder or
+harsher than yours. A tie goes to the colder, or with `--warming` the warmer, since it's quicker.
+That's promised within 100 °C of your air. If none that near works, you're told some other air that
+does, or that none was found. Ruling out all of those tenths takes a second or two, or about ten
+with a very fine tolerance and a target next to the start.
+
+Air that's milder than the suggestion may need another step, and so pass the limit. So run the
+command again with the air that you mean to use.
 
 ## What the bounds mean
 At the printed time, the sphere's center has reached the target, and is past it by no more than
@@ -138,6 +148,9 @@ options, and turning the results into the text that you see.
   beyond the air temperature is never said to be passed.
 - A cooling time for air below 0 °C either keeps your limit, or comes after the warning of freezing.
   You get no warning with a limit, with `--warming`, for other air or with a refusal.
+- With `--timer`, if any air in whole tenths within 100 °C of yours works, you're told the nearest,
+  and a tie goes to the quicker. That's measured from your air rounded to a twentieth of a degree,
+  toward the milder, which changes no choice. That rounding is only tested.
 - A limit is refused for its side exactly when it isn't colder than the target, or with `--warming`
   warmer.
 - Each temperature in the chart, the surface line or the timer's line is the one for its own place
@@ -155,11 +168,8 @@ options, and turning the results into the text that you see.
 - A temperature is only shown if it's right to within 0.51 of a unit of its last decimal. It has 2
   decimals, or the fewest more that make that unit no larger than your tolerance.
 - Air is only suggested once it has been tried: the same command with that air, less any chart, gets
-  an answer that keeps your limit. The next harsher tenth has been tried too, and failed.
-
-That last check doesn't look at other air. With `--timer`, harsher air may work too and be a whole
-step quicker, and milder air may need another step and pass the limit. So run the command again with
-the air that you mean to use.
+  an answer that keeps your limit. Without `--timer`, the next harsher tenth has been tried too, and
+  failed.
 
 **Only tested: that the series is true of a real sphere.** The prover knows nothing of heat, π or
 the exponential, so these are argued in the comments:
@@ -177,8 +187,8 @@ the exponential, so these are argued in the comments:
 - Ordinary inputs get an answer, promptly and with a finite time. A program that always said that it
   couldn't compute one would meet the proofs.
 - A limit is only said to be passed if the surface passes it, or very nearly does.
-- Air is found to suggest, in whole tenths of a degree. With `--timer`, the search can miss air that
-  would do.
+- Without `--timer`, air is found to suggest. With it, the search can miss air that's more than
+  100 °C from yours.
 - The limit's, the chart's and the timer's refusals come in the right order, with the right exit
   codes.
 

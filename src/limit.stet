@@ -127,7 +127,7 @@ spec fn is_preferred(a: Int, b: Int, given_twentieths: Int) -> Bool {
 }
 
 // If any air within 100 °C of the problem's gets a time, the air that's chosen is preferred to it.
-spec fn Limit.is_nearest(
+pub spec fn Limit.is_nearest(
   self,
   chosen: F64?,
   problem: Problem,
@@ -145,13 +145,12 @@ spec fn Limit.is_nearest(
   }
 }
 
-// Air in whole tenths of a degree that gets a time, where air that's a tenth harsher doesn't. The
-// step is the timer's, if there is one.
+// Air in whole tenths of a degree that gets a time. The step is the timer's, if there is one.
 pub fn Limit.suggested_air(self, problem: Problem, tolerance: Positive, step: Minutes?) -> F64? {
   claim terminates
   claim if result is some(air) { @is_kept_in(air, problem, tolerance, step) }
   claim if result is some(air) { @gives_time(problem, tolerance, step, air) }
-  claim if result is some(air) {
+  claim if step is none and result is some(air) {
     any tenths in -max_tenths..=max_tenths + 1 {
       identical(air, @air(tenths)) and not @gives_time(problem, tolerance, step, @air(tenths - 1))
     }
@@ -159,15 +158,38 @@ pub fn Limit.suggested_air(self, problem: Problem, tolerance: Positive, step: Mi
 
   claim if step is some(minutes) { @is_nearest(result, problem, tolerance, minutes) }
 
-  // Air that's refused even without the timer gets the same advice with it, if that still works.
-  if step is not none and not @gives_time(problem, tolerance, none, problem.air) {
-    untimed = try @search_for_air(problem, tolerance, none)
-    if @gives_time(problem, tolerance, step, untimed) { return untimed }
-  }
-
+  if step is some(minutes) and @nearest_air(problem, tolerance, minutes) is some(air) { return air }
   @search_for_air(problem, tolerance, step)
 }
 
+const farthest_twentieths = 2000  // The nearest air is promised within 100 °C.
+
+// The setting jumps by whole steps, so the airs that get a time come in bands, and rounding can
+// break those up at a fine tolerance. So this tries every tenth, from the nearest outward.
+fn Limit.nearest_air(self, problem: Problem, tolerance: Positive, step: Minutes) -> F64? {
+  claim terminates
+  claim if result is some(air) { @gives_time(problem, tolerance, step, air) }
+  claim @is_nearest(result, problem, tolerance, step)
+
+  given = try @twentieths(problem.air)
+  for distance in 0..farthest_twentieths + 1 {
+    invariant every tried: Tenths {
+      if (2 * tried - given).abs() < distance {
+        not @gives_time(problem, tolerance, step, @air(tried))
+      }
+    }
+
+    if (given + distance) % 2 != 0 { continue }
+    harsher = @air((given - distance) / 2)
+    if @gives_time(problem, tolerance, step, harsher) { return harsher }
+    milder = @air((given + distance) / 2)
+    if @gives_time(problem, tolerance, step, milder) { return milder }
+  }
+
+  none
+}
+
+// Bisects for air that gets a time, where air that's a tenth harsher doesn't.
 fn Limit.search_for_air(self, problem: Problem, tolerance: Positive, step: Minutes?) -> F64? {
   claim terminates
   claim if result is some(air) { @is_kept_in(air, problem, tolerance, step) }

@@ -182,6 +182,15 @@ fn main() -> u8 {
     }
   }
 
+  // With a timer, it's the nearest air that does, if any within 100 °C does.
+  claim before report.passed(_, suggested) {
+    any cli.read<Options> returned given {
+      if given.limit() is some(limit) and given.timer is some(step) {
+        limit.is_nearest(suggested, given.problem(), given.tolerance, step)
+      }
+    }
+  }
+
   // The timer can be set to what's shown. It doesn't stop the cooler until the center has reached
   // the target, and the surface hasn't passed any limit by then.
   claim before report.timer(shown) {

@@ -610,7 +610,7 @@ test "the air that's suggested keeps the limit until the timer stops" with scena
   })
 }
 
-test "a timer doesn't change advice that still works" with scenarios {
+test "a timer gets the untimed advice where that's also the nearest" with scenarios {
   expect_refusal(
     "--air -5 --surface-limit -0.8 --timer {each(1, 15, 25, 45, 75, 225)}",
     3,
@@ -698,11 +698,16 @@ test "with a timer, the nearest air that works is suggested, milder or harsher" 
 }
 
 test "air is found even where only a narrow band of it works" with scenarios {
+  air = each("0", "-96.9")  // The second is just 100 °C away.
   expect_suggestion(
-    "--radius 0.01 --conductivity 0.5 --transfer-coefficient 5 --start 20 --air 0 --target 4 "
+    "--radius 0.01 --conductivity 0.5 --transfer-coefficient 5 --start 20 --air {air} --target 4 "
       + "--surface-limit 3.95 --timer 120",
     "3.1",
   )
+}
+
+test "air can still be suggested when none within 100 °C works" with scenarios {
+  expect_suggestion("--air -273.15 --surface-limit -0.8 --timer 60", "-3.7")
 }
 
 test "a tie, judged in decimals, goes to the quicker air" with scenarios {
@@ -727,10 +732,10 @@ fn Options.has_answer(self) -> Bool {
   true
 }
 
-// A slow model, for air in whole hundredths: it sorts every tenth within 100 °C, and tries each.
+// A slow model, for air in whole hundredths: it sorts every tenth within 10 °C, and tries each.
 fn Options.nearest_by_model(self, given: Int) -> Celsius? {
   List
-    .filled_by(20_001, index => given - 10_000 + index)
+    .filled_by(2001, index => given - 1000 + index)
     .filter(air => air % 10 == 0)
     .sorted_by(air => ((air - given).abs(), if @warming { -air } else { air }))
     .map(air => celsius(air))
@@ -738,9 +743,9 @@ fn Options.nearest_by_model(self, given: Int) -> Celsius? {
 }
 
 test "with a timer, the air that's suggested is the slow model's" {
-  set_time_limit(120s)
+  set_time_limit(480s)
   var rng = random.new(1), harsher_count = 0, milder_count = 0
-  for _ in 0..150 {
+  for _ in 0..200 {
     warming = rng.below(2) == 0
     milder = if warming { -1 } else { 1 }
     limit = 700 - milder * (1 + rng.below(800))

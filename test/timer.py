@@ -23,6 +23,14 @@ def milder(case):
     return 1 if Decimal(case["air"]) < Decimal(case["start"]) else -1
 
 
+def just_nearer(case, suggested):
+    """Of the tenths that would be preferred to the suggested air, the last two."""
+    given = Decimal(case["air"])
+    airs = [Decimal(round(given * 10) + tenths) / 10 for tenths in range(-999, 1000)]
+    airs.sort(key=lambda air: (abs(air - given), milder(case) * air))
+    return list(itertools.takewhile(lambda air: air != suggested, airs))[-2:]
+
+
 def check_timer(case, step):
     """Returns the exit code."""
     minutes = setting_for(case, step)
@@ -62,8 +70,9 @@ def check_limit(case, step, limit):
         if suggestion:
             air = Decimal(suggestion[1])
             assert check_limit({**case, "air": air}, step, limit) == 0, context
-            harsher = run({**case, **options, "air": air - milder(case) * Decimal("0.1")})
-            assert harsher.returncode != 0 and not harsher.stdout, context
+            for nearer in just_nearer(case, air):
+                refused = run({**case, **options, "air": nearer})
+                assert refused.returncode != 0 and not refused.stdout, context
         else:
             assert milder(case) * (Decimal(case["target"]) - limit) <= Decimal("0.1"), context
     return result.returncode
