@@ -119,13 +119,14 @@ fn Options.extra_lines(self, estimate: Estimate) -> Text {
   lines + chart_lines
 }
 
-// The same command, with this air and less any chart, gets an answer. These are main's own steps.
-spec fn Options.works_in(self, air: F64) -> Bool {
-  valid = Celsius.of(air) else return false
-  changed = Options { ..self, air: valid, chart: none }
-  not changed.problem().goes_against(changed.direction())
-    and cooling.estimate(changed.problem(), changed.tolerance) returns found
-    and changed.extra_lines(found) returns _
+// For claims and tests: whether the same command, with this air and less any chart, gets an answer.
+// These are main's own steps. It isn't a spec function, so a claim may suppose that it returns.
+fn Options.works_in(self, air: F64) -> Bool {
+  changed = Options { ..self, air: Celsius.of(air) else return false, chart: none }
+  if changed.problem().goes_against(changed.direction()) { return false }
+  estimate = cooling.estimate(changed.problem(), changed.tolerance) catch _ { return false }
+  _ = changed.extra_lines(estimate) catch _ { return false }
+  true
 }
 
 // The search for air judges it just as the command does.
@@ -134,6 +135,15 @@ proof fn search_agrees(options: Options, limit: Limit, air: F64) {
 
   claim limit.gives_time(options.problem(), options.tolerance, options.timer, air)
     == options.works_in(air)
+}
+
+fn Options.suggested_air(self) -> F64? {
+  claim if result is some(air) and @works_in(air) returns works { works }
+
+  limit = try @limit()
+  air = try limit.suggested_air(@problem(), @tolerance, @timer)
+  proof search_agrees(self, limit, air)
+  air
 }
 
 fn main() -> u8 {
@@ -178,7 +188,7 @@ fn main() -> u8 {
   // Air that's suggested gets an answer.
   claim before report.passed(_, suggested) {
     any cli.read<Options> returned given {
-      if suggested is some(air) { given.works_in(air) }
+      if suggested is some(air) and given.works_in(air) returns works { works }
     }
   }
 
@@ -267,14 +277,7 @@ fn main() -> u8 {
   extra_lines = options.extra_lines(estimate) catch e {
     return match e {
       WrongSide(refused) => refuse(2, report.wrong_limit(problem, refused))
-      Passed(refused) => {
-        air = refused.limit.suggested_air(problem, options.tolerance, options.timer)
-        if air is some(suggested) {
-          proof search_agrees(options, refused.limit, suggested)
-        }
-
-        refuse(3, report.passed(refused, air))
-      }
+      Passed(refused) => refuse(3, report.passed(refused, options.suggested_air()))
       TooLong(refused) => refuse(2, report.too_long(refused))
       SettingTooLong(refused) => refuse(2, report.setting_too_long(refused))
       Inexact(refused) => refuse(1, report.inexact(refused))

@@ -726,12 +726,6 @@ fn celsius(hundredths: Int) -> Celsius {
   Celsius.of(F64.from_decimal(hundredths, -2)) else panic("it's above absolute zero")
 }
 
-fn Options.has_answer(self) -> Bool {
-  if @problem().goes_against(@direction()) { return false }
-  _ = @extra_lines(cooling.estimate(@problem(), @tolerance)) catch _ { return false }
-  true
-}
-
 // A slow model, for air in whole hundredths: it sorts every tenth within 10 °C, and tries each.
 fn Options.nearest_by_model(self, given: Int) -> Celsius? {
   List
@@ -739,7 +733,7 @@ fn Options.nearest_by_model(self, given: Int) -> Celsius? {
     .filter(air => air % 10 == 0)
     .sorted_by(air => ((air - given).abs(), if @warming { -air } else { air }))
     .map(air => celsius(air))
-    .first_where(air => Options { ..self, air }.has_answer())
+    .first_where(air => @works_in(air))
 }
 
 test "with a timer, the air that's suggested is the slow model's" {
@@ -765,7 +759,7 @@ test "with a timer, the air that's suggested is the slow model's" {
       timer: 1 + rng.below(180),
     }
 
-    if options.has_answer() { continue }
+    if options.works_in(options.air) { continue }
     nearest = options.nearest_by_model(air) else continue
     expect options.limit()?.suggested_air(options.problem(), options.tolerance, options.timer)
       == nearest
