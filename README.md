@@ -150,7 +150,8 @@ options, and turning the results into the text that you see.
   You get no warning with a limit, with `--warming`, for other air or with a refusal.
 - With `--timer`, if any air in whole tenths within 100 °C of yours works, you're told the nearest,
   and a tie goes to the quicker. That's measured from your air rounded to a twentieth of a degree,
-  toward the milder, which changes no choice. That rounding is only tested.
+  toward the milder, which changes no choice. That rounding is only tested, as is turning a count of
+  tenths into a temperature.
 - A limit is refused for its side exactly when it isn't colder than the target, or with `--warming`
   warmer.
 - Each temperature in the chart, the surface line or the timer's line is the one for its own place
