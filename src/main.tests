@@ -47,6 +47,19 @@ test "a melon" with scenarios {
   )
 }
 
+test "a fine tolerance gives the time more figures" with scenarios {
+  expect_answer(
+    "--target 28 --tolerance 1e-8",
+    """
+      Time for the center to reach 28 °C: 3793.89035 s (1 h 3 min 13.89035 s)
+      Biot number: 3.333
+      Series terms used: 5
+      Error from the terms left out: at most 1.3e-10 °C
+      Error including rounding: at most 4.1e-9 °C (tolerance 1e-8 °C)
+      """,
+  )
+}
+
 test "an early target, with a fine tolerance" with scenarios {
   expect_answer(
     "--target 29.9 --tolerance 1e-9",
@@ -298,6 +311,20 @@ test "a surface limit that's kept" with scenarios {
       Error from the terms left out: at most 1.9e-15 °C
       Error including rounding: at most 0.00011 °C (tolerance 0.01 °C)
       Surface at that time: -0.74 °C (limit -0.8 °C)
+      """,
+  )
+}
+
+test "of two limits, the last counts, even if it's the looser" with scenarios {
+  expect_answer(
+    "--air -5 --surface-limit -0.8 --surface-limit -2",
+    """
+      Time for the center to reach 7 °C: 13015 s (3 h 36 min 55 s)
+      Biot number: 3.333
+      Series terms used: 3
+      Error from the terms left out: at most 6.2e-15 °C
+      Error including rounding: at most 0.00011 °C (tolerance 0.01 °C)
+      Surface at that time: -1.37 °C (limit -2 °C)
       """,
   )
 }
@@ -590,10 +617,18 @@ test "the chart's and the setting's lengths come before the limit at the setting
 }
 
 test "a limit at the air temperature is kept, however late the setting" with scenarios {
-  scenarios.run(main, autostart: false, () => {
-    expect run_command("{melon} --surface-limit 2 --timer 59999").stdout
-      .ends_with("\nSet the timer to 999 h 59 min (center then 2.00 °C)\n")
-  })
+  expect_answer(
+    "--surface-limit 2 --timer 59999",
+    """
+      Time for the center to reach 7 °C: 18419.2 s (5 h 6 min 59.2 s)
+      Biot number: 3.333
+      Series terms used: 1
+      Error from the terms left out: at most 0.00074 °C
+      Error including rounding: at most 0.00075 °C (tolerance 0.01 °C)
+      Surface at that time: 3.51 °C (limit 2 °C)
+      Set the timer to 999 h 59 min (center then 2.00 °C)
+      """,
+  )
 }
 
 test "the air that's suggested keeps the limit until the timer stops" with scenarios {
@@ -707,7 +742,7 @@ test "air is found even where only a narrow band of it works" with scenarios {
 }
 
 test "air can still be suggested when none within 100 °C works" with scenarios {
-  expect_suggestion("--air -273.15 --surface-limit -0.8 --timer 60", "-3.7")
+  expect_suggestion("--air {each("-150", "-273.15")} --surface-limit -0.8 --timer 60", "-3.7")
 }
 
 test "a tie, judged in decimals, goes to the quicker air" with scenarios {
