@@ -1,12 +1,10 @@
 // The cooling chart: the fruit's temperatures at even steps, up to the time that's given.
-import ./problem { Positive, Problem }
+import ./problem { Minutes, Positive, Problem }
 import ./reading { Reading }
 import ./sphere
 import ./thermometer { Thermometer }
 
 pub const max_rows = 1000
-
-pub type Minutes = Int where it >= 1, "has to be 1 minute or more"
 
 pub data Temperatures { center: Reading, average: Reading, surface: Reading }
 
@@ -26,7 +24,7 @@ pub spec fn Chart.is_for(self, problem: Problem, tolerance: Positive, seconds: F
   }
 }
 
-pub data TooLong { step: Minutes }
+pub data ChartTooLong { step: Minutes }
 
 pub fn Chart.new(problem: Problem, tolerance: Positive, seconds: F64, step: Minutes) -> Chart {
   claim terminates
@@ -34,7 +32,7 @@ pub fn Chart.new(problem: Problem, tolerance: Positive, seconds: F64, step: Minu
     result.step == step and result.is_for(problem, tolerance, seconds)
   }
 
-  count = multiples_before(seconds, step) else fail TooLong { step }
+  count = multiples_before(seconds, step) else fail ChartTooLong { step }
   var thermometer = Thermometer.new(problem, tolerance)
 
   // An earlier time takes more terms. So going backward, no row sums more than it needs, and the

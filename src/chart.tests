@@ -23,7 +23,7 @@ test "a multiple that no float can tell from the time is still put on its side" 
 
 test "there may be 1,000 rows, counting the end, and no more" {
   expect Chart.new(melon, 0.01, 999.0 * 60.0, 1).rows.size == 999
-  expect Chart.new(melon, 0.01, next_up(999.0 * 60.0), 1) fails TooLong { step: 1 }
+  expect Chart.new(melon, 0.01, next_up(999.0 * 60.0), 1) fails ChartTooLong { step: 1 }
 }
 
 test "the fruit only cools, and from the outside in" {

@@ -19,7 +19,7 @@ pub data Estimate {
   total_error: F64,    // How far the center could be from the target, with all rounding counted.
 }
 
-pub type Refusal =
+pub type NoEstimate =
   | unreachable(Rejection)
   | tolerance_too_fine(best_error: F64)
   | out_of_range  // The working overflows or underflows.
@@ -28,7 +28,9 @@ pub fn estimate(problem: Problem, tolerance: Positive) -> Estimate {
   claim never panics
   claim terminates
   claim if succeeds { result.omitted_error <= result.total_error <= tolerance }
-  claim if fails Refusal.tolerance_too_fine(offered) { offered > tolerance and offered.is_finite() }
+  claim if fails NoEstimate.tolerance_too_fine(offered) {
+    offered > tolerance and offered.is_finite()
+  }
 
   // The bounds are the ones for the time and the count of terms that are returned.
   claim if succeeds and problem.target != problem.start {
@@ -79,16 +81,16 @@ pub fn estimate(problem: Problem, tolerance: Positive) -> Estimate {
   }
 
   // A target is rejected exactly when it's out of range or is the air temperature.
-  claim (fails Refusal.unreachable(_))
+  claim (fails NoEstimate.unreachable(_))
     == not (problem.air < problem.target <= problem.start
       or problem.start <= problem.target < problem.air)
-  claim if fails Refusal.unreachable(given) { problem.rejection() == given }
+  claim if fails NoEstimate.unreachable(given) { problem.rejection() == given }
 
-  if problem.rejection() is some(reason) { fail Refusal.unreachable(reason) }
+  if problem.rejection() is some(reason) { fail NoEstimate.unreachable(reason) }
   var curve = Curve.new(problem)
 
   // Underflow can leave the Biot number so uncertain that the one that's shown would be wrong.
-  if curve.series.biot.high / curve.biot > 1.00001 { fail Refusal.out_of_range }
+  if curve.series.biot.high / curve.biot > 1.00001 { fail NoEstimate.out_of_range }
   proof sphere.narrow_biot_is_near(problem, curve.biot)
   if problem.target == problem.start {
     // The series converges too slowly at time 0 to be used, and isn't needed.
@@ -121,8 +123,8 @@ pub fn estimate(problem: Problem, tolerance: Positive) -> Estimate {
     curve.series.add_two_terms()
   }
 
-  if not best_error.is_finite() { fail Refusal.out_of_range }
-  fail Refusal.tolerance_too_fine(best_error)
+  if not best_error.is_finite() { fail NoEstimate.out_of_range }
+  fail NoEstimate.tolerance_too_fine(best_error)
 }
 
 // The fruit's temperature over time, by the terms that have been added so far. A gap is a distance
@@ -151,7 +153,7 @@ pub fn Curve.new(problem: Problem) -> Curve {
 
   radius = around(problem.radius)
   biot = around(problem.transfer_coefficient).times(radius).over(around(problem.conductivity))
-  if not (biot.low > 0.0 and biot.high.is_finite()) { fail Refusal.out_of_range }
+  if not (biot.low > 0.0 and biot.high.is_finite()) { fail NoEstimate.out_of_range }
   Curve {
     series: Series.new(biot),
     biot: biot.low,

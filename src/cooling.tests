@@ -2,7 +2,7 @@ import math { pi }
 import ./precise { Fraction }
 import ./problem { melon }
 
-fn refusal(problem: Problem, tolerance: Positive) -> Refusal? {
+fn refusal(problem: Problem, tolerance: Positive) -> NoEstimate? {
   _ = estimate(problem, tolerance) catch e { return e }
   none
 }

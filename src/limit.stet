@@ -1,8 +1,7 @@
 // Holds the fruit's surface to the operator's limit, and finds air that keeps it.
-import ./chart { Minutes }
 import ./cooling
 import ./interval { Interval, around }
-import ./problem { Celsius, Direction, Positive, Problem }
+import ./problem { Celsius, Direction, Minutes, Positive, Problem }
 import ./reading { Reading }
 import ./sphere
 import ./thermometer { Inexact, Thermometer }
@@ -12,10 +11,10 @@ import ./timer { SettingMinutes, Timer }
 pub data Limit { temperature: Celsius, direction: Direction }
 
 // The surface leads the center, so it's sure to pass a limit that isn't beyond the target.
-pub data WrongSide { limit: Limit }
+pub data LimitOnWrongSide { limit: Limit }
 
 // It has a setting if the limit is kept until the center is ready, but not until the timer stops.
-pub data Passed { limit: Limit, surface: Reading, setting: SettingMinutes? = none }
+pub data LimitPassed { limit: Limit, surface: Reading, setting: SettingMinutes? = none }
 
 // The surface's temperature at that time, if it keeps the limit. The surface only moves toward the
 // air temperature, so it has then kept the limit at every earlier time too.
@@ -30,27 +29,27 @@ pub fn Limit.check(self, problem: Problem, tolerance: Positive, seconds: F64) ->
     sphere.is_shown_by(problem, tolerance, :surface, seconds, result)
   }
 
-  claim if fails Passed(refused) {
+  claim if fails LimitPassed(refused) {
     identical(refused.limit, self)
       and sphere.is_shown_by(problem, tolerance, :surface, seconds, refused.surface)
   }
 
-  claim (fails WrongSide(_)) == match @direction {
+  claim (fails LimitOnWrongSide(_)) == match @direction {
     :cooling => @temperature >= problem.target
     :warming => @temperature <= problem.target
   }
 
   // A limit at or beyond the air temperature is never said to be passed.
-  claim if fails Passed(_) {
+  claim if fails LimitPassed(_) {
     if @direction == :warming { @temperature < problem.air } else { @temperature > problem.air }
   }
 
-  if not @is_beyond(problem.target) { fail WrongSide { limit: self } }
+  if not @is_beyond(problem.target) { fail LimitOnWrongSide { limit: self } }
   var thermometer = Thermometer.new(problem, tolerance)
   surface = thermometer.measure(:surface, seconds)
   match @verdict(problem.air, surface.range, reading.unit(thermometer.decimals)) {
     :kept => surface.reading
-    :passed => fail Passed { limit: self, surface: surface.reading }
+    :passed => fail LimitPassed { limit: self, surface: surface.reading }
     :unclear => fail Inexact { decimals: thermometer.decimals }
   }
 }
@@ -63,14 +62,14 @@ pub fn Limit.check_setting(self, problem: Problem, tolerance: Positive, setting:
     sphere.surface_keeps(problem, F64(60 * setting), @temperature, @direction == :warming)
   }
 
-  claim if fails Passed(refused) {
+  claim if fails LimitPassed(refused) {
     identical(refused.limit, self)
       and refused.setting == setting
       and sphere.is_shown_by(problem, tolerance, :surface, F64(60 * setting), refused.surface)
   }
 
   // A limit at or beyond the air temperature is never said to be passed.
-  claim if fails Passed(_) {
+  claim if fails LimitPassed(_) {
     if @direction == :warming { @temperature < problem.air } else { @temperature > problem.air }
   }
 
@@ -79,7 +78,7 @@ pub fn Limit.check_setting(self, problem: Problem, tolerance: Positive, setting:
   range = thermometer.range_at(:surface, seconds)
   match @verdict(problem.air, range, reading.unit(thermometer.decimals)) {
     :kept => {}
-    :passed => fail Passed {
+    :passed => fail LimitPassed {
       limit: self,
       surface: thermometer.measure(:surface, seconds).reading,
       setting,

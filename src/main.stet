@@ -4,10 +4,10 @@ must not panic
 import cli
 import io
 import system
-import ./chart { Chart, Minutes, TooLong }
-import ./cooling { Estimate, Refusal }
-import ./limit { Limit, Passed, WrongSide }
-import ./problem { Celsius, Direction, Positive, Problem }
+import ./chart { Chart, ChartTooLong }
+import ./cooling { Estimate, NoEstimate }
+import ./limit { Limit, LimitOnWrongSide, LimitPassed }
+import ./problem { Celsius, Direction, Minutes, Positive, Problem }
 import ./report
 import ./sphere
 import ./thermometer { Inexact }
@@ -52,7 +52,7 @@ fn Options.limit(self) -> Limit? {
 }
 
 // A rejected target is a mistake in the input, so it has the same code as a bad option.
-table exit_code(refusal: Refusal) -> u8 {
+table exit_code(refusal: NoEstimate) -> u8 {
   :unreachable(_)                         => 2
   :tolerance_too_fine(_) or :out_of_range => 1
 }
@@ -171,7 +171,7 @@ fn main() -> u8 {
   }
 
   // Air that's suggested keeps the limit that was given.
-  claim before report.passed(_, suggested) {
+  claim before report.limit_passed(_, suggested) {
     any cli.read<Options> returned given {
       given.surface_limit is some(temperature)
         and if suggested is some(air) {
@@ -186,14 +186,14 @@ fn main() -> u8 {
   }
 
   // Air that's suggested gets an answer.
-  claim before report.passed(_, suggested) {
+  claim before report.limit_passed(_, suggested) {
     any cli.read<Options> returned given {
       if suggested is some(air) and given.works_in(air) returns works { works }
     }
   }
 
   // With a timer, it's the nearest air that does, if any within 100 °C does.
-  claim before report.passed(_, suggested) {
+  claim before report.limit_passed(_, suggested) {
     any cli.read<Options> returned given {
       if given.limit() is some(limit) and given.timer is some(step) {
         limit.is_nearest(suggested, given.problem(), given.tolerance, step)
@@ -254,9 +254,9 @@ fn main() -> u8 {
   claim after cli.read<Options> returned given {
     is_wrong_side = if given.warming { given.air < given.start } else { given.air > given.start }
     if is_wrong_side {
-      result == 2 and report.wrong_side called and cooling.estimate never called
+      result == 2 and report.air_on_wrong_side called and cooling.estimate never called
     } else {
-      cooling.estimate called and report.wrong_side never called
+      cooling.estimate called and report.air_on_wrong_side never called
     }
   }
 
@@ -268,17 +268,19 @@ fn main() -> u8 {
   options = cli.read<Options>("cooltime") catch e { return cli.report(e) }
   problem = options.problem()
   direction = options.direction()
-  if problem.goes_against(direction) { return refuse(2, report.wrong_side(problem, direction)) }
+  if problem.goes_against(direction) {
+    return refuse(2, report.air_on_wrong_side(problem, direction))
+  }
 
   estimate = cooling.estimate(problem, options.tolerance) catch refusal {
-    return refuse(exit_code(refusal), report.refusal(problem, options.tolerance, refusal))
+    return refuse(exit_code(refusal), report.no_estimate(problem, options.tolerance, refusal))
   }
 
   extra_lines = options.extra_lines(estimate) catch e {
     return match e {
-      WrongSide(refused) => refuse(2, report.wrong_limit(problem, refused))
-      Passed(refused) => refuse(3, report.passed(refused, options.suggested_air()))
-      TooLong(refused) => refuse(2, report.too_long(refused))
+      LimitOnWrongSide(refused) => refuse(2, report.limit_on_wrong_side(problem, refused))
+      LimitPassed(refused) => refuse(3, report.limit_passed(refused, options.suggested_air()))
+      ChartTooLong(refused) => refuse(2, report.chart_too_long(refused))
       SettingTooLong(refused) => refuse(2, report.setting_too_long(refused))
       Inexact(refused) => refuse(1, report.inexact(refused))
     }

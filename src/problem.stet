@@ -5,6 +5,9 @@ pub type Positive = F64 where it > 0.0 and it.is_finite(), "has to be above 0"
 pub type Celsius = F64
   where it >= -273.15 and it.is_finite(), "can't be below absolute zero, -273.15 °C"
 
+// The step of a chart or of a timer.
+pub type Minutes = Int where it >= 1, "has to be 1 minute or more"
+
 pub data Problem {
   radius: Positive,
   conductivity: Positive,

@@ -1,8 +1,8 @@
 // The words that the operator reads.
-import ./chart { Chart, Temperatures, TooLong, max_rows }
-import ./cooling { Estimate, Refusal }
+import ./chart { Chart, ChartTooLong, Temperatures, max_rows }
+import ./cooling { Estimate, NoEstimate }
 import ./figures
-import ./limit { Limit, Passed, WrongSide }
+import ./limit { Limit, LimitOnWrongSide, LimitPassed }
 import ./problem { Direction, Problem, Rejection }
 import ./reading { Reading }
 import ./thermometer { Inexact }
@@ -54,13 +54,13 @@ pub fn surface(temperature: Reading, kept: Limit) -> Text {
   "Surface at that time: {temperature} °C (limit {kept.temperature} °C)"
 }
 
-pub fn wrong_limit(problem: Problem, refused: WrongSide) -> Text {
+pub fn limit_on_wrong_side(problem: Problem, refused: LimitOnWrongSide) -> Text {
   side = if refused.limit.direction == :cooling { "colder" } else { "warmer" }
   "--surface-limit, {refused.limit.temperature} °C, has to be {side} than the target, "
     + "{problem.target} °C, since the surface gets there before the center"
 }
 
-pub fn passed(refused: Passed, suggested_air: F64?) -> Text {
+pub fn limit_passed(refused: LimitPassed, suggested_air: F64?) -> Text {
   advice = if suggested_air is some(air) {
     "To keep it, use --air {air.to_fixed(1)}"
   } else {
@@ -85,7 +85,7 @@ pub fn chart(shown: Chart, tolerance: F64) -> Text {
 
 fn columns(row: Temperatures) -> Text { "{row.center}\t{row.average}\t{row.surface}" }
 
-pub fn too_long(refused: TooLong) -> Text {
+pub fn chart_too_long(refused: ChartTooLong) -> Text {
   "--chart {refused.step} would have more than {max_rows.with_commas()} rows: give it more minutes"
 }
 
@@ -106,7 +106,7 @@ pub fn inexact(refused: Inexact) -> Text {
 }
 
 // Why a problem that goes against this direction is refused.
-pub fn wrong_side(problem: Problem, direction: Direction) -> Text {
+pub fn air_on_wrong_side(problem: Problem, direction: Direction) -> Text {
   air = "the air, {problem.air} °C,"
   fruit = "the fruit, {problem.start} °C"
   match direction {
@@ -117,7 +117,7 @@ pub fn wrong_side(problem: Problem, direction: Direction) -> Text {
   }
 }
 
-pub fn refusal(problem: Problem, tolerance: F64, reason: Refusal) -> Text {
+pub fn no_estimate(problem: Problem, tolerance: F64, reason: NoEstimate) -> Text {
   match reason {
     :unreachable(rejection) => unreachable(problem, rejection)
     :tolerance_too_fine(best_error) => "can't meet a tolerance of {tolerance} °C: more terms no "

@@ -1,6 +1,5 @@
 // What to set the cooler's timer to, and the center's temperature when it stops the cooler.
-import ./chart { Minutes }
-import ./problem { Positive, Problem }
+import ./problem { Minutes, Positive, Problem }
 import ./reading { Reading }
 import ./sphere
 import ./thermometer { Thermometer }
