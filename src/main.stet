@@ -8,6 +8,7 @@ import ./chart { Chart, ChartTooLong }
 import ./cooling { Estimate, NoEstimate }
 import ./limit { Limit, LimitOnWrongSide, LimitPassed }
 import ./problem { Celsius, Direction, Minutes, Positive, Problem }
+import ./reasons
 import ./report
 import ./sphere
 import ./thermometer { Inexact }
@@ -171,7 +172,7 @@ fn main() -> u8 {
   }
 
   // Air that's suggested keeps the limit that was given.
-  claim before report.limit_passed(_, suggested) {
+  claim before reasons.limit_passed(_, suggested) {
     any cli.read<Options> returned given {
       given.surface_limit is some(temperature)
         and if suggested is some(air) {
@@ -186,14 +187,14 @@ fn main() -> u8 {
   }
 
   // Air that's suggested gets an answer.
-  claim before report.limit_passed(_, suggested) {
+  claim before reasons.limit_passed(_, suggested) {
     any cli.read<Options> returned given {
       if suggested is some(air) and given.works_in(air) returns works { works }
     }
   }
 
   // With a timer, it's the nearest air that does, if any within 100 °C does.
-  claim before report.limit_passed(_, suggested) {
+  claim before reasons.limit_passed(_, suggested) {
     any cli.read<Options> returned given {
       if given.limit() is some(limit) and given.timer is some(step) {
         limit.is_nearest(suggested, given.problem(), given.tolerance, step)
@@ -254,9 +255,9 @@ fn main() -> u8 {
   claim after cli.read<Options> returned given {
     is_wrong_side = if given.warming { given.air < given.start } else { given.air > given.start }
     if is_wrong_side {
-      result == 2 and report.air_on_wrong_side called and cooling.estimate never called
+      result == 2 and reasons.air_on_wrong_side called and cooling.estimate never called
     } else {
-      cooling.estimate called and report.air_on_wrong_side never called
+      cooling.estimate called and reasons.air_on_wrong_side never called
     }
   }
 
@@ -269,20 +270,20 @@ fn main() -> u8 {
   problem = options.problem()
   direction = options.direction()
   if problem.goes_against(direction) {
-    return refuse(2, report.air_on_wrong_side(problem, direction))
+    return refuse(2, reasons.air_on_wrong_side(problem, direction))
   }
 
   estimate = cooling.estimate(problem, options.tolerance) catch refusal {
-    return refuse(exit_code(refusal), report.no_estimate(problem, options.tolerance, refusal))
+    return refuse(exit_code(refusal), reasons.no_estimate(problem, options.tolerance, refusal))
   }
 
   extra_lines = options.extra_lines(estimate) catch e {
     return match e {
-      LimitOnWrongSide(refused) => refuse(2, report.limit_on_wrong_side(problem, refused))
-      LimitPassed(refused) => refuse(3, report.limit_passed(refused, options.suggested_air()))
-      ChartTooLong(refused) => refuse(2, report.chart_too_long(refused))
-      SettingTooLong(refused) => refuse(2, report.setting_too_long(refused))
-      Inexact(refused) => refuse(1, report.inexact(refused))
+      LimitOnWrongSide(refused) => refuse(2, reasons.limit_on_wrong_side(problem, refused))
+      LimitPassed(refused) => refuse(3, reasons.limit_passed(refused, options.suggested_air()))
+      ChartTooLong(refused) => refuse(2, reasons.chart_too_long(refused))
+      SettingTooLong(refused) => refuse(2, reasons.setting_too_long(refused))
+      Inexact(refused) => refuse(1, reasons.inexact(refused))
     }
   }
 
