@@ -1,9 +1,8 @@
 // Finds the time for the center to reach the target, and bounds the error at that time.
+import ./curve { Curve }
 import ./figures
-import ./interval { Interval, around }
 import ./problem { Positive, Problem, Rejection }
 import ./search
-import ./series { Place, Series }
 import ./sphere
 
 const min_time_figures = 6
@@ -87,10 +86,10 @@ pub fn estimate(problem: Problem, tolerance: Positive) -> Estimate {
   claim if fails NoEstimate.unreachable(given) { problem.rejection() == given }
 
   if problem.rejection() is some(reason) { fail NoEstimate.unreachable(reason) }
-  var curve = Curve.new(problem)
+  var curve = Curve.of(problem) else fail NoEstimate.out_of_range
 
   // Underflow can leave the Biot number so uncertain that the one that's shown would be wrong.
-  if curve.series.biot.high / curve.biot > 1.00001 { fail NoEstimate.out_of_range }
+  if curve.biot_range().high / curve.biot > 1.00001 { fail NoEstimate.out_of_range }
   proof sphere.narrow_biot_is_near(problem, curve.biot)
   if problem.target == problem.start {
     // The series converges too slowly at time 0 to be used, and isn't needed.
@@ -108,10 +107,10 @@ pub fn estimate(problem: Problem, tolerance: Positive) -> Estimate {
     invariant curve.is_for(problem)
     decreases previous_seconds.ordered_bits()
 
-    seconds = curve.seconds_to_target() else break
-    prove sphere.has_just_reached_target(problem, seconds, curve.series.term_count())
+    seconds = seconds_to_target(curve) else break
+    prove sphere.has_just_reached_target(problem, seconds, curve.term_count())
     for count in min_time_figures..=figures.max_count {
-      candidate = curve.estimate_at(figures.above(seconds, count))
+      candidate = estimate_at(curve, figures.above(seconds, count))
       proof sphere.small_miss_is_within(problem, candidate.seconds, candidate.term_count, tolerance)
       if candidate.total_error <= tolerance { return candidate }
       best_error = best_error.min_ignoring_nan(candidate.total_error)
@@ -120,116 +119,46 @@ pub fn estimate(problem: Problem, tolerance: Positive) -> Estimate {
     // Each pair of terms lowers the sum, and so shortens the time, until it's lost in rounding.
     if not (seconds < previous_seconds) { break }
     previous_seconds = seconds
-    curve.series.add_two_terms()
+    curve.add_two_terms()
   }
 
   if not best_error.is_finite() { fail NoEstimate.out_of_range }
   fail NoEstimate.tolerance_too_fine(best_error)
 }
 
-// The fruit's temperature over time, by the terms that have been added so far. A gap is a distance
-// from the air temperature, so it's positive whether the fruit cools or warms.
-pub type Curve {
-  series: Series,
-  biot: Positive,
-  fourier_per_second: Interval,
-  start_gap: Interval,
-  target_gap: Interval,
-}
-
-pub spec fn Curve.is_for(self, problem: Problem) -> Bool {
-  identical(@series.biot, sphere.biot(problem))
-    and @biot == sphere.biot(problem).low
-    and identical(@start_gap, sphere.gap(problem, problem.start))
-    and identical(@target_gap, sphere.gap(problem, problem.target))
-    and every seconds: F64 {
-      identical(@fourier_at(seconds), sphere.fourier(problem, seconds))
-    }
-}
-
-// Each input is widened to contain the decimal that was typed.
-pub fn Curve.new(problem: Problem) -> Curve {
-  claim if succeeds { result.is_for(problem) }
-
-  radius = around(problem.radius)
-  biot = around(problem.transfer_coefficient).times(radius).over(around(problem.conductivity))
-  if not (biot.low > 0.0 and biot.high.is_finite()) { fail NoEstimate.out_of_range }
-  Curve {
-    series: Series.new(biot),
-    biot: biot.low,
-    fourier_per_second: around(problem.diffusivity).over(radius).over(radius),
-    start_gap: gap(problem.start, problem.air),
-    target_gap: gap(problem.target, problem.air),
-  }
-}
-
-fn gap(temperature: F64, air: F64) -> Interval {
-  around(max(temperature, air)).minus(around(min(temperature, air)))
-}
-
-fn Curve.fourier_at(self, seconds: F64) -> Interval { @fourier_per_second.times(around(seconds)) }
-
-fn Curve.gap_at(self, seconds: F64) -> Interval {
-  @start_gap.times(@series.sum_at(@fourier_at(seconds)))
-}
-
 // The sum is never below the whole series, and the true gap only shrinks. So if this is true, the
 // center has reached the target, at this time and at any later one.
-fn Curve.has_surely_reached(self, seconds: F64) -> Bool { @gap_at(seconds).high <= @target_gap.low }
+fn has_surely_reached(curve: Curve, seconds: F64) -> Bool {
+  curve.summed_gap_at(seconds).high <= curve.target_gap.low
+}
 
-fn Curve.seconds_to_target(self) -> F64? {
+fn seconds_to_target(curve: Curve) -> F64? {
   claim if result is some(seconds) {
-    0.0 <= seconds <= longest_seconds and @has_surely_reached(seconds)
+    0.0 <= seconds <= longest_seconds and has_surely_reached(curve, seconds)
   }
 
   claim if result is some(seconds) {
     any before: F64 {
       before.ordered_bits() + 1 == seconds.ordered_bits()
-        and (before == 0.0 or not @has_surely_reached(before))
+        and (before == 0.0 or not has_surely_reached(curve, before))
     }
   }
 
-  if not @has_surely_reached(longest_seconds) { return none }
-  search.boundary(0.0, longest_seconds, seconds => @has_surely_reached(seconds)).after
+  if not has_surely_reached(curve, longest_seconds) { return none }
+  search.boundary(0.0, longest_seconds, seconds => has_surely_reached(curve, seconds)).after
 }
 
-fn Curve.estimate_at(self, seconds: F64) -> Estimate {
-  omitted = @start_gap.times(@series.omitted_at(@fourier_at(seconds)))
-  miss = @gap_at(seconds).minus(@target_gap).plus(omitted)
+fn estimate_at(curve: Curve, seconds: F64) -> Estimate {
+  omitted = curve.omitted_gap_at(seconds)
+  miss = curve.summed_gap_at(seconds).minus(curve.target_gap).plus(omitted)
   omitted_error = figures.above(omitted.magnitude(), error_figures)
   Estimate {
     seconds,
-    biot: @biot,
-    term_count: @series.term_count(),
+    biot: curve.biot,
+    term_count: curve.term_count(),
     omitted_error,
 
     // The tolerance is tested against this, and the spec asks it of the terms left out.
     total_error: max(figures.above(miss.magnitude(), error_figures), omitted_error),
   }
-}
-
-// Adds terms until those that are left out come to about `negligible` °C or less, at any place.
-pub fn Curve.refine(edit self, seconds: F64, negligible: F64) {
-  claim terminates
-  claim every problem: Problem {
-    if (old self).is_for(problem) { @is_for(problem) }
-  }
-
-  fourier = @fourier_at(seconds)
-  var previous_decay = F64.infinity()
-  loop {
-    decreases previous_decay.ordered_bits()
-
-    decay = @series.omitted_decay(fourier)
-    if @start_gap.high * decay <= negligible or not (decay < previous_decay) { return }
-    previous_decay = decay
-    @series.add_two_terms()
-  }
-}
-
-pub spec fn Curve.term_count(self) -> Size { @series.term_count() }
-
-// Contains the true gap at a place, however few terms there are.
-pub fn Curve.whole_gap_at(self, place: Place, seconds: F64) -> Interval {
-  @start_gap.times(@series.remaining_at(place, @fourier_at(seconds)))
 }

@@ -1,5 +1,5 @@
 // The temperature at any place in the fruit, at any time.
-import ./cooling { Curve }
+import ./curve { Curve }
 import ./interval { Interval, around }
 import ./problem { Positive, Problem }
 import ./reading { Decimals, Reading }
@@ -27,7 +27,7 @@ pub fn Thermometer.new(problem: Problem, tolerance: Positive) -> Thermometer {
   }
 
   decimals = reading.decimals_for(tolerance)
-  curve = Curve.new(problem) catch _ { fail Inexact { decimals } }
+  curve = Curve.of(problem) else fail Inexact { decimals }
   Thermometer { problem, decimals, curve }
 }
 
