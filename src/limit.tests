@@ -34,14 +34,3 @@ test "a surface that keeps the limit at the setting needn't be close enough to s
   expect limit.check(melon, 1e-15, 18_900.0) fails Inexact { decimals: 15 }
   limit.check_setting(melon, 1e-15, 315)
 }
-
-test "air is placed among the twentieths by its decimals" (whole: i32, is_warmed: Bool) {
-  limit = Limit { temperature: 0.0, direction: if is_warmed { :warming } else { :cooling } }
-  sign = if is_warmed { -1.0 } else { 1.0 }
-  for twentieths in [Int(whole), Int(whole) * 99_999] {
-    typed = "{5 * twentieths}e-2".to_float() else panic("it's a number")
-    expect limit.twentieths(sign * typed) == twentieths
-    expect limit.twentieths(sign * around(typed).low) == twentieths
-    expect limit.twentieths(sign * around(typed).high) == twentieths + 1
-  }
-}

@@ -11,6 +11,7 @@ import ./problem { Celsius, Direction, Minutes, Positive, Problem }
 import ./reasons
 import ./report
 import ./sphere
+import ./suggestion { Request }
 import ./thermometer { Inexact }
 import ./timer { SettingTooLong, Timer }
 
@@ -50,6 +51,10 @@ fn Options.direction(self) -> Direction {
 
 fn Options.limit(self) -> Limit? {
   Limit { temperature: try @surface_limit, direction: @direction() }
+}
+
+fn Options.request(self, limit: Limit) -> Request {
+  Request { problem: @problem(), tolerance: @tolerance, limit, timer_step: @timer }
 }
 
 // A rejected target is a mistake in the input, so it has the same code as a bad option.
@@ -134,15 +139,14 @@ fn Options.works_in(self, air: F64) -> Bool {
 proof fn search_agrees(options: Options, limit: Limit, air: F64) {
   require options.limit() is some(given) and identical(given, limit)
 
-  claim limit.gives_time(options.problem(), options.tolerance, options.timer, air)
-    == options.works_in(air)
+  claim options.request(limit).works_in(air) == options.works_in(air)
 }
 
 fn Options.suggested_air(self) -> F64? {
   claim if result is some(air) and @works_in(air) returns works { works }
 
   limit = try @limit()
-  air = try limit.suggested_air(@problem(), @tolerance, @timer)
+  air = try @request(limit).suggested_air()
   proof search_agrees(self, limit, air)
   air
 }
@@ -176,12 +180,7 @@ fn main() -> u8 {
     any cli.read<Options> returned given {
       given.surface_limit is some(temperature)
         and if suggested is some(air) {
-          Limit { temperature, direction: given.direction() }.is_kept_in(
-            air,
-            given.problem(),
-            given.tolerance,
-            given.timer,
-          )
+          given.request(Limit { temperature, direction: given.direction() }).keeps_limit_in(air)
         }
     }
   }
@@ -196,8 +195,8 @@ fn main() -> u8 {
   // With a timer, it's the nearest air that does, if any within 100 °C does.
   claim before reasons.limit_passed(_, suggested) {
     any cli.read<Options> returned given {
-      if given.limit() is some(limit) and given.timer is some(step) {
-        limit.is_nearest(suggested, given.problem(), given.tolerance, step)
+      if given.limit() is some(limit) and given.timer is not none {
+        given.request(limit).is_nearest(suggested)
       }
     }
   }

@@ -796,8 +796,7 @@ test "with a timer, the air that's suggested is the slow model's" {
 
     if options.works_in(options.air) { continue }
     nearest = options.nearest_by_model(air) else continue
-    expect options.limit()?.suggested_air(options.problem(), options.tolerance, options.timer)
-      == nearest
+    expect options.suggested_air() == nearest
     if (nearest > options.air) == warming { harsher_count += 1 } else { milder_count += 1 }
   }
 
