@@ -15,73 +15,78 @@ pub data LimitOnWrongSide { limit: Limit }
 // It has a setting if the limit is kept until the center is ready, but not until the timer stops.
 pub data LimitPassed { limit: Limit, surface: Reading, setting: SettingMinutes? = none }
 
-// The surface's temperature at that time, if it keeps the limit. The surface only moves toward the
-// air temperature, so it has then kept the limit at every earlier time too.
+// The surface only moves toward the air temperature, so a limit that's kept at this time has been
+// kept at every earlier time too.
+pub spec fn Limit.is_kept_at(self, problem: Problem, seconds: F64) -> Bool {
+  sphere.surface_keeps(problem, seconds, @temperature, @direction == :warming)
+}
+
+// The refusal gives this limit, and the surface's temperature at this time. A limit at or beyond
+// the air temperature is never said to be passed.
+spec fn LimitPassed.is_for(
+  self,
+  limit: Limit,
+  problem: Problem,
+  tolerance: Positive,
+  seconds: F64,
+) -> Bool {
+  identical(@limit, limit)
+    and sphere.is_shown_by(problem, tolerance, :surface, seconds, @surface)
+    and match limit.direction {
+      :cooling => limit.temperature > problem.air
+      :warming => limit.temperature < problem.air
+    }
+}
+
+// The surface's temperature when the center is ready, if it keeps the limit. The answer shows that
+// temperature, so it has to be close enough to round even when the limit is kept.
 pub fn Limit.check(self, problem: Problem, tolerance: Positive, seconds: F64) -> Reading {
   claim terminates
-  claim if succeeds {
-    sphere.surface_keeps(problem, seconds, @temperature, @direction == :warming)
-  }
-
-  // The temperature is the surface's, in an answer or in a reason.
+  claim if succeeds { @is_kept_at(problem, seconds) }
   claim if succeeds {
     sphere.is_shown_by(problem, tolerance, :surface, seconds, result)
   }
 
-  claim if fails LimitPassed(refused) {
-    identical(refused.limit, self)
-      and sphere.is_shown_by(problem, tolerance, :surface, seconds, refused.surface)
-  }
-
+  claim if fails LimitPassed(refused) { refused.is_for(self, problem, tolerance, seconds) }
   claim (fails LimitOnWrongSide(_)) == match @direction {
     :cooling => @temperature >= problem.target
     :warming => @temperature <= problem.target
   }
 
-  // A limit at or beyond the air temperature is never said to be passed.
-  claim if fails LimitPassed(_) {
-    if @direction == :warming { @temperature < problem.air } else { @temperature > problem.air }
-  }
-
   if not @is_beyond(problem.target) { fail LimitOnWrongSide { limit: self } }
   var thermometer = Thermometer.new(problem, tolerance)
   surface = thermometer.measure(:surface, seconds)
-  match @verdict(problem.air, surface.range, reading.unit(thermometer.decimals)) {
-    :kept => surface.reading
-    :passed => fail LimitPassed { limit: self, surface: surface.reading }
-    :unclear => fail Inexact { decimals: thermometer.decimals }
+  if @is_passed_by(surface.range, thermometer) {
+    fail LimitPassed { limit: self, surface: surface.reading }
   }
+
+  surface.reading
 }
 
 // The timer runs on after the center is ready, and the surface has to keep the limit until it
-// stops.
+// stops. Only a refusal shows the surface's temperature then, so only a refusal has to round it.
 pub fn Limit.check_setting(self, problem: Problem, tolerance: Positive, setting: SettingMinutes) {
   claim terminates
-  claim if succeeds {
-    sphere.surface_keeps(problem, F64(60 * setting), @temperature, @direction == :warming)
-  }
-
+  claim if succeeds { @is_kept_at(problem, timer.stop_time(setting)) }
   claim if fails LimitPassed(refused) {
-    identical(refused.limit, self)
-      and refused.setting == setting
-      and sphere.is_shown_by(problem, tolerance, :surface, F64(60 * setting), refused.surface)
+    refused.setting == setting
+      and refused.is_for(self, problem, tolerance, timer.stop_time(setting))
   }
 
-  // A limit at or beyond the air temperature is never said to be passed.
-  claim if fails LimitPassed(_) {
-    if @direction == :warming { @temperature < problem.air } else { @temperature > problem.air }
-  }
-
-  seconds = F64(60 * setting)
+  seconds = timer.in_seconds(setting)
   var thermometer = Thermometer.new(problem, tolerance)
   range = thermometer.range_at(:surface, seconds)
-  match @verdict(problem.air, range, reading.unit(thermometer.decimals)) {
-    :kept => {}
-    :passed => fail LimitPassed {
-      limit: self,
-      surface: thermometer.measure(:surface, seconds).reading,
-      setting,
-    }
+  if @is_passed_by(range, thermometer) {
+    surface = thermometer.measure(:surface, seconds)
+    fail LimitPassed { limit: self, surface: surface.reading, setting }
+  }
+}
+
+// Fails if the range that the thermometer gave is too wide to tell.
+fn Limit.is_passed_by(self, surface: Interval, thermometer: Thermometer) -> Bool {
+  match @verdict(thermometer.problem.air, surface, reading.unit(thermometer.decimals)) {
+    :kept => false
+    :passed => true
     :unclear => fail Inexact { decimals: thermometer.decimals }
   }
 }

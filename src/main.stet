@@ -98,7 +98,13 @@ fn Options.extra_lines(self, estimate: Estimate) -> Text {
   claim before report.timer(shown) {
     @timer is some(step)
       and timer.is_rounded_up(shown.minutes, estimate.seconds, step)
-      and sphere.is_shown_by(@problem(), @tolerance, :center, F64(60 * shown.minutes), shown.center)
+      and sphere.is_shown_by(
+        @problem(),
+        @tolerance,
+        :center,
+        timer.stop_time(shown.minutes),
+        shown.center,
+      )
   }
 
   claim if succeeds and @timer is not none { report.timer called }
@@ -205,7 +211,7 @@ fn main() -> u8 {
   // the target, and the surface hasn't passed any limit by then.
   claim before report.timer(shown) {
     any cli.read<Options> returned given {
-      stopped = F64(60 * shown.minutes)
+      stopped = timer.stop_time(shown.minutes)
       given.timer is some(step)
         and shown.minutes % step == 0
         and (given.target == given.start or any earlier: F64 {

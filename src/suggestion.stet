@@ -4,7 +4,6 @@ import ./cooling
 import ./limit { Limit }
 import ./mildness { Tenths, max_tenths }
 import ./problem { Celsius, Minutes, Positive, Problem }
-import ./sphere
 import ./timer { Timer }
 
 // What the operator asked for, less any chart. The problem has the air that was refused.
@@ -98,12 +97,11 @@ fn Request.air_at(self, tenths: Tenths) -> F64 { mildness.to_celsius(tenths, @li
 pub spec fn Request.keeps_limit_in(self, air: F64) -> Bool {
   valid = Celsius.of(air) else return false
   changed = Problem { ..@problem, air: valid }
-  is_warmed = @limit.direction == :warming
   not changed.goes_against(@limit.direction)
     and cooling.estimate(changed, @tolerance) returns found
-    and sphere.surface_keeps(changed, found.seconds, @limit.temperature, is_warmed)
+    and @limit.is_kept_at(changed, found.seconds)
     and if @timer_step is some(step) and timer.setting_for(found.seconds, step) is some(setting) {
-      sphere.surface_keeps(changed, F64(60 * setting), @limit.temperature, is_warmed)
+      @limit.is_kept_at(changed, timer.stop_time(setting))
     }
 }
 

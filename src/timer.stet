@@ -8,13 +8,19 @@ pub const too_many_hours = 1000
 
 pub type SettingMinutes = Int where 0 <= it < too_many_hours * 60
 
+pub fn in_seconds(setting: SettingMinutes) -> F64 { F64(60 * setting) }
+
+// For claims: when a setting stops the cooler, in seconds. It repeats `in_seconds` on purpose, so
+// that a slip there is caught.
+pub spec fn stop_time(minutes: Int) -> F64 { F64(60 * minutes) }
+
 pub data Timer { minutes: SettingMinutes, center: Reading }
 
 // The first multiple of the step that isn't before the time.
 pub spec fn is_rounded_up(minutes: Int, seconds: F64, step: Minutes) -> Bool {
   minutes % step == 0
-    and seconds <= F64(60 * minutes)
-    and (minutes == 0 or F64(60 * (minutes - step)) < seconds)
+    and seconds <= stop_time(minutes)
+    and (minutes == 0 or stop_time(minutes - step) < seconds)
 }
 
 pub data SettingTooLong { step: Minutes }
@@ -24,12 +30,12 @@ pub fn Timer.new(problem: Problem, tolerance: Positive, seconds: F64, step: Minu
   claim (fails SettingTooLong(_)) == (setting_for(seconds, step) is none)
   claim if succeeds {
     is_rounded_up(result.minutes, seconds, step)
-      and sphere.is_shown_by(problem, tolerance, :center, F64(60 * result.minutes), result.center)
+      and sphere.is_shown_by(problem, tolerance, :center, stop_time(result.minutes), result.center)
   }
 
   minutes = setting_for(seconds, step) else fail SettingTooLong { step }
   var thermometer = Thermometer.new(problem, tolerance)
-  Timer { minutes, center: thermometer.measure(:center, F64(60 * minutes)).reading }
+  Timer { minutes, center: thermometer.measure(:center, in_seconds(minutes)).reading }
 }
 
 // The time, rounded up to a multiple of the step. It's none if that's too long.
@@ -39,7 +45,7 @@ pub fn setting_for(seconds: F64, step: Minutes) -> SettingMinutes? {
   // It's only refused if every multiple under 1,000 hours is too early.
   claim if result is none and seconds >= 0.0 {
     every minutes in 0..60_000 {
-      if minutes % step == 0 { F64(60 * minutes) < seconds }
+      if minutes % step == 0 { stop_time(minutes) < seconds }
     }
   }
 
