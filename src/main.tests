@@ -1,6 +1,7 @@
 // These tests run the real main on a simulated machine.
 import random
 import server/scenarios { CommandResult, run_command }
+import ./problem { Celsius }
 
 // A later option overrides an earlier one, so each case gives just what differs.
 const melon = "--radius 0.08 --conductivity 0.6 --diffusivity 1.4e-7 --transfer-coefficient 25 "

@@ -1,17 +1,16 @@
 // The words of a refusal: why the operator gets no answer.
 import ./chart { ChartTooLong, max_rows }
-import ./cooling { NoEstimate }
+import ./command { AirOnWrongSide }
 import ./limit { LimitOnWrongSide, LimitPassed }
-import ./problem { Direction, Problem, Rejection }
+import ./problem { Problem, Rejection }
 import ./report
 import ./thermometer { Inexact }
 import ./timer { SettingTooLong, too_many_hours }
 
-// Why a problem that goes against this direction is refused.
-pub fn air_on_wrong_side(problem: Problem, direction: Direction) -> Text {
+pub fn air_on_wrong_side(problem: Problem, refused: AirOnWrongSide) -> Text {
   air = "the air, {problem.air} °C,"
   fruit = "the fruit, {problem.start} °C"
-  match direction {
+  match refused.direction {
     :cooling => "{air} is warmer than {fruit}: --start and --air may be swapped. To warm the "
       + "fruit, add --warming"
     :warming => "{air} is colder than {fruit}, so it can't warm it. To cool the fruit, leave out "
@@ -19,17 +18,15 @@ pub fn air_on_wrong_side(problem: Problem, direction: Direction) -> Text {
   }
 }
 
-pub fn no_estimate(problem: Problem, tolerance: F64, reason: NoEstimate) -> Text {
-  match reason {
-    :unreachable(rejection) => unreachable(problem, rejection)
-    :tolerance_too_fine(best_error) => "can't meet a tolerance of {tolerance} °C: more terms no "
-      + "longer help, and rounding keeps the error bound at {best_error} °C"
-    :out_of_range => "can't bound the error: these numbers are too large, too small or too close "
-      + "together to compute with"
-  }
+pub fn tolerance_too_fine(tolerance: F64, best_error: F64) -> Text {
+  "can't meet a tolerance of {tolerance} °C: more terms no longer help, and rounding keeps the "
+    + "error bound at {best_error} °C"
 }
 
-fn unreachable(problem: Problem, rejection: Rejection) -> Text {
+pub const out_of_range = "can't bound the error: these numbers are too large, too small or too "
+  + "close together to compute with"
+
+pub fn unreachable(problem: Problem, rejection: Rejection) -> Text {
   target = "the target, {problem.target} °C,"
   range = "{target} is outside the range from {problem.start} °C to {problem.air} °C"
   match rejection {

@@ -1,5 +1,6 @@
 // The words of an answer. Those of a refusal are in reasons.stet.
 import ./chart { Chart, Temperatures }
+import ./command { Answer, Options }
 import ./cooling { Estimate }
 import ./figures
 import ./limit { Limit }
@@ -7,7 +8,29 @@ import ./problem { Problem }
 import ./reading { Reading }
 import ./timer { SettingMinutes, Timer }
 
-pub fn answer(problem: Problem, tolerance: F64, estimate: Estimate) -> Text {
+pub fn answer(options: Options, found: Answer) -> Text {
+  // The five lines about the center come first, and only the answer's other parts add to them.
+  claim result.starts_with(center(options.problem(), options.tolerance, found.estimate))
+  claim if found.surface is none and found.timer is none and found.chart is none {
+    result == center(options.problem(), options.tolerance, found.estimate)
+  }
+
+  claim before surface(shown, _) { found.surface == shown }
+  claim before timer(shown) { found.timer == shown }
+  claim before chart(shown, tolerance) { found.chart == shown and tolerance == options.tolerance }
+  claim if found.timer is not none { timer called }
+
+  var added = ""
+  if found.surface is some(shown) and options.limit() is some(limit) {
+    added.add("\n{surface(shown, limit)}")
+  }
+
+  if found.timer is some(shown) { added.add("\n{timer(shown)}") }
+  if found.chart is some(shown) { added.add("\n\n{chart(shown, options.tolerance)}") }
+  center(options.problem(), options.tolerance, found.estimate) + added
+}
+
+fn center(problem: Problem, tolerance: F64, estimate: Estimate) -> Text {
   """
     Time for the center to reach {problem.target} °C: {duration(estimate.seconds)}
     Biot number: {figures.nearest(estimate.biot, 4)}
