@@ -48,6 +48,10 @@ pub fn Options.limit(self) -> Limit? {
 }
 
 pub fn Options.request(self, limit: Limit) -> Request {
+  // main's claims use this too, so they wouldn't catch a slip in it.
+  claim identical(result.problem, @problem()) and result.tolerance == @tolerance
+  claim identical(result.limit, limit) and result.timer_step == @timer
+
   Request { problem: @problem(), tolerance: @tolerance, limit, timer_step: @timer }
 }
 

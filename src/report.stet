@@ -72,11 +72,11 @@ fn clock_parts(seconds: F64) -> (Int, Int, Int)? {
 pub const may_freeze = "in air below 0 °C the fruit may freeze, which this estimate leaves out. "
   + "Give its freezing point as --surface-limit to check"
 
-pub fn surface(temperature: Reading, kept: Limit) -> Text {
+fn surface(temperature: Reading, kept: Limit) -> Text {
   "Surface at that time: {temperature} °C (limit {kept.temperature} °C)"
 }
 
-pub fn chart(shown: Chart, tolerance: F64) -> Text {
+fn chart(shown: Chart, tolerance: F64) -> Text {
   var text = "Temperatures in °C, each within {tolerance} °C:\nMinutes\tCenter\tAverage\tSurface\n"
   for index, row in shown.rows { text.add("{i128(index) * shown.step}\t{columns(row)}\n") }
   text + "end\t{columns(shown.end)}"
@@ -84,7 +84,7 @@ pub fn chart(shown: Chart, tolerance: F64) -> Text {
 
 fn columns(row: Temperatures) -> Text { "{row.center}\t{row.average}\t{row.surface}" }
 
-pub fn timer(shown: Timer) -> Text {
+fn timer(shown: Timer) -> Text {
   "Set the timer to {setting(shown.minutes)} (center then {shown.center} °C)"
 }
 
