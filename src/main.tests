@@ -10,29 +10,36 @@ const melon = "--radius 0.08 --conductivity 0.6 --diffusivity 1.4e-7 --transfer-
 const freezing_warning = "cooltime: warning: in air below 0 °C the fruit may freeze, which this "
   + "estimate leaves out. Give its freezing point as --surface-limit to check\n"
 
+fn run(arguments: Str) -> CommandResult {
+  var outcome = CommandResult {}
+  scenarios.run(main, autostart: false, () => { outcome = run_command(arguments) })
+  outcome
+}
+
+fn run_melon(options: Str) -> CommandResult { run("{melon} {options}") }
+
 fn expect_answer(options: Str, lines: Str, stderr: Str = "") {
-  scenarios.run(main, autostart: false, () => {
-    expect run_command("{melon} {options}") == CommandResult { stdout: "{lines}\n", stderr }
-  })
+  expect run_melon(options) == CommandResult { stdout: "{lines}\n", stderr }
 }
 
 fn expect_refusal(options: Str, code: u8, message: Str) {
-  scenarios.run(main, autostart: false, () => {
-    expect run_command("{melon} {options}")
-      == CommandResult { exit_code: code, stderr: "cooltime: {message}\n" }
-  })
+  expect run_melon(options) == CommandResult { exit_code: code, stderr: "cooltime: {message}\n" }
 }
 
 fn expect_advice(options: Str, advice: Str) {
-  scenarios.run(main, autostart: false, () => {
-    refused = run_command("{melon} {options}")
-    expect refused.exit_code == 3 and refused.stdout == ""
-    expect refused.stderr.ends_with(". {advice}\n")
-  })
+  refused = run_melon(options)
+  expect refused.exit_code == 3 and refused.stdout == ""
+  expect refused.stderr.ends_with(". {advice}\n")
 }
 
 fn expect_suggestion(options: Str, air: Str) {
   expect_advice(options, "To keep it, use --air {air}")
+}
+
+fn expect_harshest_suggestion(options: Str, air: Str, harsher: Str) {
+  expect_suggestion(options, air)
+  expect run_melon("{options} --air {air}").exit_code == 0
+  expect run_melon("{options} --air {harsher}").exit_code == 3
 }
 
 test "a melon" with scenarios {
@@ -240,9 +247,7 @@ test "--warming takes no value" with scenarios {
 
 test "the help lists the optional features" with scenarios {
   option = each("--warming", "--surface-limit N", "--chart N", "--timer N")
-  scenarios.run(main, autostart: false, () => {
-    expect run_command("--help").stdout.contains("\n  {option}  ")
-  })
+  expect run("--help").stdout.contains("\n  {option}  ")
 }
 
 test "a chart of a melon in a hydrocooler" with scenarios {
@@ -419,7 +424,7 @@ test "the center's refusals come before the limit's" with scenarios {
   expect_refusal("--surface-limit {each(5, 40)} {refused.options}", refused.code, refused.message)
 }
 
-test "the air that's suggested gets a time, and a tenth harsher doesn't" with scenarios {
+test "the air that's suggested works, and a tenth harsher doesn't" with scenarios {
   (options, suggested, harsher) = each(
     ("--air -5 --surface-limit -0.8", "-4.1", "-4.2"),
     ("--air -273.15 --surface-limit -0.8", "-4.1", "-4.2"),
@@ -431,11 +436,7 @@ test "the air that's suggested gets a time, and a tenth harsher doesn't" with sc
     ("--air -39.41 --surface-limit -24.95 --tolerance 1", "-39.5", "-39.6"),
     ("{mango} --air 1e9 --chart 1000", "47.5", "47.6"),
   )
-  scenarios.run(main, autostart: false, () => {
-    expect run_command("{melon} {options}").stderr.ends_with(" use --air {suggested}\n")
-    expect run_command("{melon} {options} --air {suggested}").exit_code == 0
-    expect run_command("{melon} {options} --air {harsher}").exit_code == 3
-  })
+  expect_harshest_suggestion(options, suggested, harsher)
 }
 
 test "the reason says when no air is found" with scenarios {
@@ -568,11 +569,9 @@ test "every other refusal comes before the setting's length" with scenarios {
       "--tolerance 2e-13 --chart 60",
     ]
   )
-  scenarios.run(main, autostart: false, () => {
-    untimed = run_command("{melon} {options}")
-    expect untimed.exit_code != 0
-    expect run_command("{melon} {options} --timer 60000") == untimed
-  })
+  untimed = run_melon(options)
+  expect untimed.exit_code != 0
+  expect run_melon("{options} --timer 60000") == untimed
 }
 
 test "a limit that's passed comes before the setting's length, which no air can mend"
@@ -598,12 +597,10 @@ test "no setting is given by which the surface has passed its limit" with scenar
     ("--air -4.1 --surface-limit -0.8", "-1.11 °C at the --timer setting, 4 h 0 min. "),
     ("{mango} --air 47", "46.822 °C at the --timer setting, 2 h 0 min. "),
   )
-  scenarios.run(main, autostart: false, () => {
-    expect run_command("{melon} {options} --timer 5").exit_code == 0
-    refused = run_command("{melon} {options} --timer 60")
-    expect refused.exit_code == 3 and refused.stdout == ""
-    expect refused.stderr.contains("the surface would be at {reason}")
-  })
+  expect run_melon("{options} --timer 5").exit_code == 0
+  refused = run_melon("{options} --timer 60")
+  expect refused.exit_code == 3 and refused.stdout == ""
+  expect refused.stderr.contains("the surface would be at {reason}")
 }
 
 test "the chart's and the setting's lengths come before the limit at the setting" with scenarios {
@@ -638,12 +635,7 @@ test "the air that's suggested keeps the limit until the timer stops" with scena
     ("--air -5 --surface-limit -0.8", "-3.7", "-3.8"),  // Without the timer, it would be -4.1.
     ("{mango} --air 47", "46.6", "46.7"),
   )
-  timed = "{melon} {options} --timer 60"
-  scenarios.run(main, autostart: false, () => {
-    expect run_command(timed).stderr.ends_with(" use --air {suggested}\n")
-    expect run_command("{timed} --air {suggested}").exit_code == 0
-    expect run_command("{timed} --air {harsher}").exit_code == 3
-  })
+  expect_harshest_suggestion("{options} --timer 60", suggested, harsher)
 }
 
 test "a timer gets the untimed advice where that's also the nearest" with scenarios {
@@ -673,10 +665,8 @@ test "a melon whose surface would be near -12 °C gets its answer with a warning
 test "any answer for cooling in air below 0 °C, with no limit, has the warning" with scenarios {
   air = each("-5e-324", "-0.1", "-273.15")
   options = each("--target 7", "--target 30", "--chart 60", "--timer 15")
-  scenarios.run(main, autostart: false, () => {
-    answer = run_command("{melon} --air {air} {options}")
-    expect answer.exit_code == 0 and answer.stderr == freezing_warning
-  })
+  answer = run_melon("--air {air} {options}")
+  expect answer.exit_code == 0 and answer.stderr == freezing_warning
 }
 
 test "air at zero, a limit and warming get no warning" with scenarios {
@@ -686,10 +676,8 @@ test "air at zero, a limit and warming get no warning" with scenarios {
     "--air -20 --surface-limit -20",
     "--start -20 --air -1 --target -5 --warming",
   )
-  scenarios.run(main, autostart: false, () => {
-    answer = run_command("{melon} {options}")
-    expect answer.exit_code == 0 and answer.stderr == ""
-  })
+  answer = run_melon(options)
+  expect answer.exit_code == 0 and answer.stderr == ""
 }
 
 test "a refusal gets no warning" with scenarios {
@@ -700,10 +688,8 @@ test "a refusal gets no warning" with scenarios {
     "--radius 8 --chart 60",
     "--timer 60000",
   )
-  scenarios.run(main, autostart: false, () => {
-    refused = run_command("{melon} --air -20 {options}")
-    expect refused.exit_code != 0 and not refused.stderr.contains("warning")
-  })
+  refused = run_melon("--air -20 {options}")
+  expect refused.exit_code != 0 and not refused.stderr.contains("warning")
 }
 
 test "air that would need too long a setting isn't suggested" with scenarios {
@@ -763,6 +749,8 @@ fn celsius(hundredths: Int) -> Celsius {
 }
 
 // A slow model, for air in whole hundredths: it sorts every tenth within 10 °C, and tries each.
+// The rule says 100 °C, but looking that far spends most of the test's time on draws with no air to
+// find. So draws with none this near are skipped, and a plain test has air that's just 100 °C away.
 fn Options.nearest_by_model(self, given: Int) -> Celsius? {
   List
     .filled_by(2001, index => given - 1000 + index)
