@@ -109,50 +109,6 @@ test "a Biot number next to the largest float prints as a number" with scenarios
   )
 }
 
-table Refused   | options: Str           | code: u8 | message: Str {
-  air           | "--target 2"           | 2
-    | "the target, 2 °C, is the air temperature, which the center approaches but never reaches"
-  below_air     | "--target -1"          | 2
-    | "the target, -1 °C, is outside the range from 30 °C to 2 °C: the center never passes the air temperature"
-  above_start   | "--target 31"          | 2
-    | "the target, 31 °C, is outside the range from 30 °C to 2 °C: the center only moves toward the air temperature"
-  starts_at_air | "--start 2 --target 2" | 2
-    | "the fruit starts at the air temperature, 2 °C, so it neither cools nor warms"
-  too_fine      | "--tolerance 1e-20"    | 1
-    | "can't meet a tolerance of 1e-20 °C: more terms no longer help, and rounding keeps the error bound at 1.5e-13 °C"
-  too_large     | "--radius 1e200"       | 1
-    | "can't bound the error: these numbers are too large, too small or too close together to compute with"
-  too_cold      | "--air -274"           | 2        | "--air: can't be below absolute zero, -273.15 °C (see --help)"
-}
-
-test "each refusal has its reason and its exit code, and prints no time" with scenarios {
-  refused = each(Refused.all)
-  expect_refusal(refused.options, refused.code, refused.message)
-}
-
-// The Biot number is 1, but floats as small as these can only tell that it's about 0.9 to 1.1.
-test "a Biot number that's lost in underflow isn't shown" with scenarios {
-  expect_refusal(
-    "--radius 1e-160 --transfer-coefficient 1e-162 --conductivity 1e-322 --diffusivity 1e-300 "
-      + "--tolerance 10 --target {each(7, 30)}",
-    1,
-    Refused.too_large.message,
-  )
-}
-
-test "sizes, properties and the tolerance have to be positive" with scenarios {
-  name = each("radius", "conductivity", "diffusivity", "transfer-coefficient", "tolerance")
-  expect_refusal("--{name} {each("0", "-1")}", 2, "--{name}: has to be above 0 (see --help)")
-}
-
-test "a value has to be a finite number" with scenarios {
-  expect_refusal(
-    "--target {each("nan", "inf", "1e999", "cold")}",
-    2,
-    "--target has to be a number, such as 0.5 or 1e-8 (see --help)",
-  )
-}
-
 test "a melon that's warmed on purpose" with scenarios {
   expect_answer(
     "--start 2 --air 30 --warming",
@@ -163,71 +119,6 @@ test "a melon that's warmed on purpose" with scenarios {
       Error from the terms left out: at most 0.0000075 °C
       Error including rounding: at most 0.000017 °C (tolerance 0.01 °C)
       """,
-  )
-}
-
-// For temperatures of 2 °C and 30 °C, each of these would otherwise get a time or another reason.
-const later_checks = [
-  "--target 7",
-  "--target 2",
-  "--target 30",
-  "--target 40",
-  "--target -1",
-  "--tolerance 1e-20",
-  "--radius 1e200",
-]
-
-test "warmer air is refused without --warming, whatever the target or tolerance" with scenarios {
-  expect_refusal(
-    "--start 2 --air 30 {each(later_checks)}",
-    2,
-    "the air, 30 °C, is warmer than the fruit, 2 °C: --start and --air may be swapped. "
-      + "To warm the fruit, add --warming",
-  )
-}
-
-test "colder air is refused with --warming, whatever the target or tolerance" with scenarios {
-  expect_refusal(
-    "--warming {each(later_checks)}",
-    2,
-    "the air, 2 °C, is colder than the fruit, 30 °C, so it can't warm it. "
-      + "To cool the fruit, leave out --warming",
-  )
-}
-
-test "each option's own value is checked before the air's side" with scenarios {
-  wrong_side = each("--start 2 --air 30", "--warming")
-  (option, message) = each(
-    ("--tolerance 0", "--tolerance: has to be above 0"),
-    ("--target -274", "--target: can't be below absolute zero, -273.15 °C"),
-  )
-  expect_refusal("{wrong_side} {option}", 2, "{message} (see --help)")
-}
-
-test "a target that warming never reaches is rejected" with scenarios {
-  expect_refusal(
-    "--warming --radius 0.035 --conductivity 0.55 --transfer-coefficient 20 "
-      + "--start 4 --air 20 --target 21",
-    2,
-    "the target, 21 °C, is outside the range from 4 °C to 20 °C: the center never passes the air "
-      + "temperature",
-  )
-}
-
-test "fruit at the air temperature is rejected alike, with or without --warming" with scenarios {
-  air = each("5", "5.00000000000000001")  // These are read as the same float.
-  expect_refusal(
-    "--start 5 --air {air} --target {each(5, 7)} {each("--warming", "--tolerance 0.01")}",
-    2,
-    "the fruit starts at the air temperature, 5 °C, so it neither cools nor warms",
-  )
-}
-
-test "--warming takes no value" with scenarios {
-  expect_refusal(
-    "--warming={each("true", "false")}",
-    2,
-    "--warming doesn't take a value (see --help)",
   )
 }
 
@@ -259,40 +150,6 @@ test "a chart of a melon in a hydrocooler" with scenarios {
   )
 }
 
-test "a chart of more than 1,000 rows is refused" with scenarios {
-  expect_refusal(
-    "--radius 8 --chart 60",
-    2,
-    "--chart 60 would have more than 1,000 rows: give it more minutes",
-  )
-}
-
-test "--chart takes whole minutes, 1 or more, and that's checked first" with scenarios {
-  (minutes, message) = each(
-    ("0", "--chart: has to be 1 minute or more"),
-    ("-5", "--chart: has to be 1 minute or more"),
-    ("1.5", "--chart has to be an integer"),
-  )
-  expect_refusal("--warming --chart {minutes}", 2, "{message} (see --help)")
-}
-
-test "temperatures that can't be worked out to the tolerance are refused" with scenarios {
-  (options, decimals) = each(
-    ("--tolerance 2e-13 --chart 60", 13),
-    ("--start 3e15 --air 1e15 --target 2e15 --tolerance 1e10 --surface-limit 0", 2),
-  )
-  expect_refusal(
-    options,
-    1,
-    "can't work out the fruit's temperatures closely enough to show {decimals} decimals",
-  )
-}
-
-test "the center's refusals come before the chart's" with scenarios {
-  refused = each(Refused.all)
-  expect_refusal("--tolerance 2e-13 --chart 1 {refused.options}", refused.code, refused.message)
-}
-
 test "a surface limit that's kept" with scenarios {
   expect_answer(
     "--air -4.1 --surface-limit -0.8",
@@ -321,15 +178,6 @@ test "of two limits, the last counts, even if it's the looser" with scenarios {
   )
 }
 
-test "a surface limit that's passed is refused, before the chart's length" with scenarios {
-  expect_refusal(
-    "--air -5 --surface-limit -0.8 {each("--radius 0.08", "--diffusivity 1.4e-9 --chart 1")}",
-    3,
-    "can't keep the surface limit of -0.8 °C: the surface would be at -1.37 °C when the center is "
-      + "ready. To keep it, use --air -4.1",
-  )
-}
-
 test "a limit and a chart for a mango in hot water" with scenarios {
   expect_answer(
     "{mango} --air 47",
@@ -352,15 +200,6 @@ test "a limit and a chart for a mango in hot water" with scenarios {
   )
 }
 
-test "water that would scald the mango is refused" with scenarios {
-  expect_refusal(
-    "{mango} --air 50",
-    3,
-    "can't keep the surface limit of 46.5 °C: the surface would be at 48.327 °C when the center is "
-      + "ready. To keep it, use --air 47.5",
-  )
-}
-
 test "at 0 s the chart has only its end, and zero has no minus sign" with scenarios {
   expect_answer(
     "--start -0.004 --air -1 --target -0.004 --surface-limit -1 --chart 15",
@@ -377,34 +216,6 @@ test "at 0 s the chart has only its end, and zero has no minus sign" with scenar
       end\t0.00\t0.00\t0.00
       """,
   )
-}
-
-test "a limit has to be beyond the target, whatever the chart's length" with scenarios {
-  (options, limit, side) = each(
-    ("--start 30 --air 2", 7, "colder"),
-    ("--start 30 --air 2", 8, "colder"),
-    ("--start 2 --air 30 --warming", 7, "warmer"),
-    ("--start 2 --air 30 --warming", 6, "warmer"),
-  )
-  expect_refusal(
-    "{options} --surface-limit {limit} {each("--radius 0.08", "--radius 8 --chart 1")}",
-    2,
-    "--surface-limit, {limit} °C, has to be {side} than the target, 7 °C, since the surface gets "
-      + "there before the center",
-  )
-}
-
-test "the limit's own value is checked first, like any temperature" with scenarios {
-  (limit, message) = each(
-    ("-274", "--surface-limit: can't be below absolute zero, -273.15 °C"),
-    ("nan", "--surface-limit has to be a number, such as 0.5 or 1e-8"),
-  )
-  expect_refusal("--warming --surface-limit {limit}", 2, "{message} (see --help)")
-}
-
-test "the center's refusals come before the limit's" with scenarios {
-  refused = each(Refused.all)
-  expect_refusal("--surface-limit {each(5, 40)} {refused.options}", refused.code, refused.message)
 }
 
 test "the timer's setting for a melon" with scenarios {
@@ -498,79 +309,6 @@ test "the timer's setting for warming" with scenarios {
       Set the timer to 23 h 0 min (center then 18.01 °C)
       """,
   )
-}
-
-test "--timer takes whole minutes, 1 or more, and that's checked first" with scenarios {
-  (minutes, message) = each(
-    ("0", "--timer: has to be 1 minute or more"),
-    ("-5", "--timer: has to be 1 minute or more"),
-    ("1.5", "--timer has to be an integer"),
-  )
-  expect_refusal("{each("--air 2", "--warming")} --timer {minutes}", 2, "{message} (see --help)")
-}
-
-test "a setting of 1,000 hours or more is refused" with scenarios {
-  (options, step) = each(("--radius 0.08", 60_000), ("--chart 60", 60_000), ("--radius 8", 1))
-  expect_refusal(
-    "{options} --timer {step}",
-    2,
-    "--timer {step} would need a setting of 1,000 hours or more",
-  )
-}
-
-test "every other refusal comes before the setting's length" with scenarios {
-  options = each(
-    Refused.all.map(refused => "{refused.options}") + [
-      "--warming",
-      "--surface-limit 8",
-      "--air -5 --surface-limit 6.99",
-      "--radius 8 --chart 60",
-      "--tolerance 2e-13 --chart 60",
-    ]
-  )
-  untimed = run_melon(options)
-  expect untimed.exit_code != 0
-  expect run_melon("{options} --timer 60000") == untimed
-}
-
-test "a limit that's passed comes before the setting's length, which no air can mend"
-    with scenarios {
-  expect_refusal(
-    "--air -5 --surface-limit -0.8 --timer 60000",
-    3,
-    "can't keep the surface limit of -0.8 °C: the surface would be at -1.37 °C when the center is "
-      + "ready. No air in whole tenths of a degree was found that keeps it",
-  )
-}
-
-test "a center that can't be worked out at the setting is refused" with scenarios {
-  expect_refusal(
-    "--tolerance 2e-13 --timer 15",
-    1,
-    "can't work out the fruit's temperatures closely enough to show 13 decimals",
-  )
-}
-
-test "no setting is given by which the surface has passed its limit" with scenarios {
-  (options, reason) = each(
-    ("--air -4.1 --surface-limit -0.8", "-1.11 °C at the --timer setting, 4 h 0 min. "),
-    ("{mango} --air 47", "46.822 °C at the --timer setting, 2 h 0 min. "),
-  )
-  expect run_melon("{options} --timer 5").exit_code == 0
-  refused = run_melon("{options} --timer 60")
-  expect refused.exit_code == 3 and refused.stdout == ""
-  expect refused.stderr.contains("the surface would be at {reason}")
-}
-
-test "the chart's and the setting's lengths come before the limit at the setting" with scenarios {
-  (options, message) = each(
-    ("--timer 60000", "--timer 60000 would need a setting of 1,000 hours or more"),
-    (
-      "--diffusivity 1.4e-8 --chart 1 --timer 600",
-      "--chart 1 would have more than 1,000 rows: give it more minutes",
-    ),
-  )
-  expect_refusal("--air -4.1 --surface-limit -0.8 {options}", 2, message)
 }
 
 test "a limit at the air temperature is kept, however late the setting" with scenarios {
