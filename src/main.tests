@@ -1,10 +1,12 @@
-// These tests run the real main on a simulated machine.
+// These tests run the real main on a simulated machine, and read its answers. The tests of refusals
+// use the same helpers, and are in reasons.tests, command.tests and suggestion.tests.
 import server/scenarios { CommandResult, run_command }
 
 // A later option overrides an earlier one, so each case gives just what differs.
 const melon = "--radius 0.08 --conductivity 0.6 --diffusivity 1.4e-7 --transfer-coefficient 25 "
   + "--start 30 --air 2 --target 7"
 
+// It's warmed in water, and the case gives the water's temperature as --air.
 pub const mango =
   "--radius 0.04 --conductivity 0.55 --transfer-coefficient 60 --start 25 --target 43 "
     + "--tolerance 0.005 --warming --surface-limit 46.5 --chart 20"
@@ -28,6 +30,13 @@ pub fn expect_refusal(options: Str, code: u8, message: Str) {
   expect run_melon(options) == CommandResult { exit_code: code, stderr: "cooltime: {message}\n" }
 }
 
+test "the help lists the optional features" with scenarios {
+  option = each("--warming", "--surface-limit N", "--chart N", "--timer N")
+  expect run("--help").stdout.contains("\n  {option}  ")
+}
+
+// The center
+
 test "a melon" with scenarios {
   expect_answer(
     "",
@@ -37,6 +46,19 @@ test "a melon" with scenarios {
       Series terms used: 1
       Error from the terms left out: at most 0.00074 °C
       Error including rounding: at most 0.00075 °C (tolerance 0.01 °C)
+      """,
+  )
+}
+
+test "a melon that's warmed on purpose" with scenarios {
+  expect_answer(
+    "--start 2 --air 30 --warming",
+    """
+      Time for the center to reach 7 °C: 5314.78 s (1 h 28 min 34.78 s)
+      Biot number: 3.333
+      Series terms used: 3
+      Error from the terms left out: at most 0.0000075 °C
+      Error including rounding: at most 0.000017 °C (tolerance 0.01 °C)
       """,
   )
 }
@@ -109,46 +131,7 @@ test "a Biot number next to the largest float prints as a number" with scenarios
   )
 }
 
-test "a melon that's warmed on purpose" with scenarios {
-  expect_answer(
-    "--start 2 --air 30 --warming",
-    """
-      Time for the center to reach 7 °C: 5314.78 s (1 h 28 min 34.78 s)
-      Biot number: 3.333
-      Series terms used: 3
-      Error from the terms left out: at most 0.0000075 °C
-      Error including rounding: at most 0.000017 °C (tolerance 0.01 °C)
-      """,
-  )
-}
-
-test "the help lists the optional features" with scenarios {
-  option = each("--warming", "--surface-limit N", "--chart N", "--timer N")
-  expect run("--help").stdout.contains("\n  {option}  ")
-}
-
-test "a chart of a melon in a hydrocooler" with scenarios {
-  expect_answer(
-    "--transfer-coefficient 600 --air 1 --chart 30",
-    """
-      Time for the center to reach 7 °C: 10772.2 s (2 h 59 min 32.2 s)
-      Biot number: 80
-      Series terms used: 1
-      Error from the terms left out: at most 0.0067 °C
-      Error including rounding: at most 0.0067 °C (tolerance 0.01 °C)
-
-      Temperatures in °C, each within 0.01 °C:
-      Minutes\tCenter\tAverage\tSurface
-      0\t30.00\t30.00\t30.00
-      30\t29.75\t14.58\t1.69
-      60\t25.43\t9.79\t1.38
-      90\t18.98\t6.91\t1.24
-      120\t13.59\t5.03\t1.16
-      150\t9.68\t3.75\t1.11
-      end\t6.99\t2.89\t1.08
-      """,
-  )
-}
+// The limit and the chart
 
 test "a surface limit that's kept" with scenarios {
   expect_answer(
@@ -174,6 +157,29 @@ test "of two limits, the last counts, even if it's the looser" with scenarios {
       Error from the terms left out: at most 6.2e-15 °C
       Error including rounding: at most 0.00011 °C (tolerance 0.01 °C)
       Surface at that time: -1.37 °C (limit -2 °C)
+      """,
+  )
+}
+
+test "a chart of a melon in a hydrocooler" with scenarios {
+  expect_answer(
+    "--transfer-coefficient 600 --air 1 --chart 30",
+    """
+      Time for the center to reach 7 °C: 10772.2 s (2 h 59 min 32.2 s)
+      Biot number: 80
+      Series terms used: 1
+      Error from the terms left out: at most 0.0067 °C
+      Error including rounding: at most 0.0067 °C (tolerance 0.01 °C)
+
+      Temperatures in °C, each within 0.01 °C:
+      Minutes\tCenter\tAverage\tSurface
+      0\t30.00\t30.00\t30.00
+      30\t29.75\t14.58\t1.69
+      60\t25.43\t9.79\t1.38
+      90\t18.98\t6.91\t1.24
+      120\t13.59\t5.03\t1.16
+      150\t9.68\t3.75\t1.11
+      end\t6.99\t2.89\t1.08
       """,
   )
 }
@@ -218,6 +224,8 @@ test "at 0 s the chart has only its end, and zero has no minus sign" with scenar
   )
 }
 
+// The timer
+
 test "the timer's setting for a melon" with scenarios {
   expect_answer(
     "--timer 15",
@@ -228,6 +236,20 @@ test "the timer's setting for a melon" with scenarios {
       Error from the terms left out: at most 0.00074 °C
       Error including rounding: at most 0.00075 °C (tolerance 0.01 °C)
       Set the timer to 5 h 15 min (center then 6.72 °C)
+      """,
+  )
+}
+
+test "the timer's setting for warming" with scenarios {
+  expect_answer(
+    "--radius 0.12 --transfer-coefficient 4 --start 5 --air 22 --target 18 --warming --timer 30",
+    """
+      Time for the center to reach 18 °C: 82694.4 s (22 h 58 min 14.4 s)
+      Biot number: 0.8
+      Series terms used: 1
+      Error from the terms left out: at most 1.5e-7 °C
+      Error including rounding: at most 0.0000043 °C (tolerance 0.01 °C)
+      Set the timer to 23 h 0 min (center then 18.01 °C)
       """,
   )
 }
@@ -297,20 +319,6 @@ test "the timer's line is after the surface's and before the chart" with scenari
   )
 }
 
-test "the timer's setting for warming" with scenarios {
-  expect_answer(
-    "--radius 0.12 --transfer-coefficient 4 --start 5 --air 22 --target 18 --warming --timer 30",
-    """
-      Time for the center to reach 18 °C: 82694.4 s (22 h 58 min 14.4 s)
-      Biot number: 0.8
-      Series terms used: 1
-      Error from the terms left out: at most 1.5e-7 °C
-      Error including rounding: at most 0.0000043 °C (tolerance 0.01 °C)
-      Set the timer to 23 h 0 min (center then 18.01 °C)
-      """,
-  )
-}
-
 test "a limit at the air temperature is kept, however late the setting" with scenarios {
   expect_answer(
     "--surface-limit 2 --timer 59999",
@@ -325,6 +333,8 @@ test "a limit at the air temperature is kept, however late the setting" with sce
       """,
   )
 }
+
+// The warning of freezing
 
 test "a melon whose surface would be near -12 °C gets its answer with a warning" with scenarios {
   expect_answer(
