@@ -9,8 +9,9 @@ import re
 import sys
 from decimal import Decimal
 
+from model import temperatures
 from true_bounds import MELON, random_case, run
-from whole_fruit import check_shown, plain_answer, temperatures, unit
+from whole_fruit import check_shown, plain_answer, unit
 
 
 def setting_for(case, step):
@@ -44,7 +45,7 @@ def check_timer(case, step):
     line = rf"Set the timer to {words} \(center then (\S+) °C\)\n"
     match = re.fullmatch(re.escape(plain_answer(case)[0]) + line, result.stdout)
     assert result.returncode == 0 and match, context
-    center = temperatures(case, 60 * minutes)[0]
+    center = temperatures(case, 60 * minutes).center
     check_shown(case, match[1], center)
     assert milder(case) * (Decimal(case["target"]) - center) >= 0, context
     return 0
@@ -53,7 +54,7 @@ def check_timer(case, step):
 def check_limit(case, step, limit):
     """For a limit that's kept at the printed time. Returns the exit code."""
     minutes = setting_for(case, step)
-    surface = temperatures(case, 60 * minutes)[2]
+    surface = temperatures(case, 60 * minutes).surface
     to_spare = milder(case) * (surface - limit)
     options = {"timer": step, "surface-limit": limit}
     result = run({**case, **options})
@@ -80,8 +81,8 @@ def check_limit(case, step, limit):
 
 def check_limits(case, step):
     """Tries limits on both sides of the surface at the setting, and back toward the printed time."""
-    ready = temperatures(case, plain_answer(case)[1])[2]
-    stopped = temperatures(case, 60 * setting_for(case, step))[2]
+    ready = temperatures(case, plain_answer(case)[1]).surface
+    stopped = temperatures(case, 60 * setting_for(case, step)).surface
     limits = [stopped + unit(case) * Decimal(part) for part in ["-0.011", "0", "0.011"]]
     limits = [Decimal(f"{limit:.15g}") for limit in [*limits, (ready + stopped) / 2]]
     kept = [limit for limit in limits if run({**case, "surface-limit": limit}).returncode == 0]

@@ -1,19 +1,17 @@
 #!/usr/bin/env python3
 """Checks what the built program, $PROGRAM, prints against the textbook series in 70 digits.
 
-The model shares no formula with the program but the series itself, and compares with no slack.
-An argument sets the number of random cases.
+It compares with no slack. An argument sets the number of random cases.
 """
-import itertools
 import os
 import random
 import re
 import subprocess
 import sys
-from decimal import Decimal, getcontext
+from decimal import Decimal
 
-getcontext().prec = 70
-PI = Decimal("3.141592653589793238462643383279502884197169399375105820974944592307816")
+from model import biot_number, center_terms
+
 ANSWER = re.compile(
     r"Time for .*: (\S+) s(?: \((.*)\))?\nBiot number: (\S+)\nSeries terms used: (\d+)\n"
     r"Error from .*: at most (\S+) °C\nError including .*: at most (\S+) °C .*\n"
@@ -22,37 +20,6 @@ MELON = {
     "radius": "0.08", "conductivity": "0.6", "diffusivity": "1.4e-7", "transfer-coefficient": "25",
     "start": "30", "air": "2", "target": "7", "tolerance": "0.01",
 }
-
-
-def sin(x):
-    x %= 2 * PI
-    term = total = x
-    for n in itertools.count(2, 2):
-        term *= -x * x / (n * (n + 1))
-        if total + term == total:
-            return total
-        total += term
-
-
-def cos(x):
-    return sin(x + PI / 2)
-
-
-def eigenvalue(biot, n):
-    low, high = (n - 1) * PI, n * PI
-    for _ in range(160):
-        x = (low + high) / 2
-        low, high = (x, high) if 1 - x * cos(x) / sin(x) < biot else (low, x)
-    return x
-
-
-def series_terms(biot, fourier, at_least):
-    """The terms for the center, until they no longer matter."""
-    terms = []
-    while len(terms) < at_least or abs(terms[-1]) > abs(terms[0]) * Decimal("1e-35"):
-        x = eigenvalue(biot, len(terms) + 1)
-        terms.append(4 * (sin(x) - x * cos(x)) / (2 * x - sin(2 * x)) * (-x * x * fourier).exp())
-    return terms
 
 
 def run(case):
@@ -77,15 +44,13 @@ def check_answer(case):
     seconds, in_minutes = Decimal(match[1]), match[2]
     shown_biot, count, omitted_bound, total_bound = map(Decimal, match.groups()[2:])
     given = {name: Decimal(value) for name, value in case.items()}
-    biot = given["transfer-coefficient"] * given["radius"] / given["conductivity"]
-    fourier = given["diffusivity"] * seconds / given["radius"] ** 2
-    terms = series_terms(biot, fourier, at_least=int(count) + 2)
+    terms = center_terms(case, seconds, at_least=int(count) + 2)
     start_gap = abs(given["start"] - given["air"])
     past_target = abs(given["target"] - given["air"]) - start_gap * sum(terms)
 
     context = (case, result.stdout)
     assert in_minutes is None or read_time(in_minutes) == seconds, context
-    assert abs(shown_biot / biot - 1) <= Decimal("0.0005"), context
+    assert abs(shown_biot / biot_number(case) - 1) <= Decimal("0.0005"), context
     assert start_gap * abs(sum(terms[int(count):])) <= omitted_bound <= total_bound, context
     assert 0 <= past_target <= total_bound <= given["tolerance"], context
 

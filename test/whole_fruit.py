@@ -1,40 +1,16 @@
 #!/usr/bin/env python3
 """Checks the chart and the surface limit of the built program, $PROGRAM, in 70 digits.
 
-The model uses the textbook's sines and cosines, and not the program's weights or its bound.
 An argument sets the number of random cases.
 """
-import functools
 import itertools
 import random
 import re
 import sys
 from decimal import Decimal
 
-from true_bounds import MELON, cos, eigenvalue, random_case, run, sin
-
-
-@functools.cache
-def term(biot, n):
-    """The eigenvalue, and the coefficients for the center, the average and the surface."""
-    x = eigenvalue(biot, n)
-    moment = sin(x) - x * cos(x)
-    center = 4 * moment / (2 * x - sin(2 * x))
-    return x, (center, center * 3 * moment / x**3, center * sin(x) / x)
-
-
-def temperatures(case, seconds):
-    given = {name: Decimal(value) for name, value in case.items()}
-    if seconds == 0:
-        return [given["start"]] * 3
-    biot = given["transfer-coefficient"] * given["radius"] / given["conductivity"]
-    fourier = given["diffusivity"] * seconds / given["radius"] ** 2
-    sums = [0, 0, 0]
-    for n in itertools.count(1):
-        x, coefficients = term(biot, n)
-        if x * x * fourier > 60:
-            return [given["air"] + (given["start"] - given["air"]) * part for part in sums]
-        sums = [part + c * (-x * x * fourier).exp() for part, c in zip(sums, coefficients)]
+from model import temperatures
+from true_bounds import MELON, random_case, run
 
 
 def unit(case):
@@ -79,7 +55,7 @@ def check_chart(case, most_multiples):
 def check_limit(case, limit):
     """Returns "kept", "refused" or the air that's suggested."""
     lines, seconds = plain_answer(case)
-    surface = temperatures(case, seconds)[2]
+    surface = temperatures(case, seconds).surface
     milder = 1 if Decimal(case["air"]) < Decimal(case["start"]) else -1
     to_spare = milder * (surface - limit)
     result = run({**case, "surface-limit": limit})
@@ -110,7 +86,7 @@ def check_limit(case, limit):
 def check_limits(case, rng):
     """Tries limits at the air, on both sides of the surface, and from there toward the target."""
     air, target = Decimal(case["air"]), Decimal(case["target"])
-    surface = temperatures(case, plain_answer(case)[1])[2]
+    surface = temperatures(case, plain_answer(case)[1]).surface
     limits = [air, surface + (target - surface) * Decimal(rng.random())]
     limits += [surface + unit(case) * Decimal(part) for part in ["-0.011", "0", "0.011"]]
     limits = [Decimal(f"{limit:.15g}") for limit in limits]
