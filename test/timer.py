@@ -9,19 +9,14 @@ import re
 import sys
 from decimal import Decimal
 
+from cases import MELON, check_shown, milder, plain_answer, random_case, run, unit
 from model import temperatures
-from true_bounds import MELON, random_case, run
-from whole_fruit import check_shown, plain_answer, unit
 
 
 def setting_for(case, step):
-    seconds = plain_answer(case)[1]
+    seconds = plain_answer(case).seconds
     multiples = itertools.count(0, step)
     return next(minutes for minutes in multiples if 60 * minutes >= seconds or minutes >= 60_000)
-
-
-def milder(case):
-    return 1 if Decimal(case["air"]) < Decimal(case["start"]) else -1
 
 
 def just_nearer(case, suggested):
@@ -43,7 +38,7 @@ def check_timer(case, step):
 
     words = f"{minutes // 60} h {minutes % 60} min".removeprefix("0 h ")
     line = rf"Set the timer to {words} \(center then (\S+) °C\)\n"
-    match = re.fullmatch(re.escape(plain_answer(case)[0]) + line, result.stdout)
+    match = re.fullmatch(re.escape(plain_answer(case).lines) + line, result.stdout)
     assert result.returncode == 0 and match, context
     center = temperatures(case, 60 * minutes).center
     check_shown(case, match[1], center)
@@ -80,8 +75,8 @@ def check_limit(case, step, limit):
 
 
 def check_limits(case, step):
-    """Tries limits on both sides of the surface at the setting, and back toward the printed time."""
-    ready = temperatures(case, plain_answer(case)[1]).surface
+    """Tries limits on both sides of the surface at the setting, and back toward the time."""
+    ready = temperatures(case, plain_answer(case).seconds).surface
     stopped = temperatures(case, 60 * setting_for(case, step)).surface
     limits = [stopped + unit(case) * Decimal(part) for part in ["-0.011", "0", "0.011"]]
     limits = [Decimal(f"{limit:.15g}") for limit in [*limits, (ready + stopped) / 2]]

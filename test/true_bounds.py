@@ -3,32 +3,18 @@
 
 It compares with no slack. An argument sets the number of random cases.
 """
-import os
 import random
 import re
-import subprocess
 import sys
 from decimal import Decimal
 
+from cases import MELON, random_case, run
 from model import biot_number, center_terms
 
 ANSWER = re.compile(
     r"Time for .*: (\S+) s(?: \((.*)\))?\nBiot number: (\S+)\nSeries terms used: (\d+)\n"
     r"Error from .*: at most (\S+) °C\nError including .*: at most (\S+) °C .*\n"
 )
-MELON = {
-    "radius": "0.08", "conductivity": "0.6", "diffusivity": "1.4e-7", "transfer-coefficient": "25",
-    "start": "30", "air": "2", "target": "7", "tolerance": "0.01",
-}
-
-
-def run(case):
-    options = [f"--{name}={value}" for name, value in case.items()]
-    if Decimal(case["air"]) > Decimal(case["start"]):
-        options.append("--warming")
-    return subprocess.run(
-        [os.environ["PROGRAM"], *options], capture_output=True, encoding="utf-8", timeout=30
-    )
 
 
 def read_time(words):
@@ -64,19 +50,6 @@ def check_finest_answer(case):
     check_answer({**case, "tolerance": offer[1]})
 
 
-def random_case(rng):
-    def power(low, high):
-        return f"{10 ** rng.uniform(low, high):.3g}"
-
-    start, air = (Decimal(tenths) / 10 for tenths in rng.sample(range(-400, 1000), 2))
-    part = Decimal(rng.choice([power(-10, -0.1), power(-1, -0.1)]))
-    return {
-        "radius": power(-3, 0), "conductivity": power(-1, 1), "diffusivity": power(-8, -5),
-        "transfer-coefficient": power(-2, 5), "start": start, "air": air,
-        "target": air + (start - air) * rng.choice([part, 1 - part]), "tolerance": power(-10, 1),
-    }
-
-
 def main():
     cases = [
         MELON,
@@ -93,5 +66,4 @@ def main():
         check_finest_answer(case)
 
 
-if __name__ == "__main__":
-    main()
+main()

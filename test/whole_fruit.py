@@ -9,26 +9,8 @@ import re
 import sys
 from decimal import Decimal
 
+from cases import MELON, check_shown, milder, plain_answer, random_case, run, unit
 from model import temperatures
-from true_bounds import MELON, random_case, run
-
-
-def unit(case):
-    units = (Decimal(10) ** -decimals for decimals in itertools.count(2))
-    return next(unit for unit in units if unit <= Decimal(case["tolerance"]))
-
-
-def check_shown(case, text, exact):
-    assert re.fullmatch(rf"-?(0|[1-9]\d*)\.\d{{{-unit(case).adjusted()}}}", text), (case, text)
-    assert not re.fullmatch(r"-0\.0+", text), case
-    assert abs(Decimal(text) - exact) <= unit(case) * Decimal("0.51"), (case, text, exact)
-
-
-def plain_answer(case):
-    """The five lines without the new options, and their time."""
-    result = run(case)
-    assert result.returncode == 0, (case, result)
-    return result.stdout, Decimal(re.match(r"Time for .*: (\S+) s", result.stdout)[1])
 
 
 def check_chart(case, most_multiples):
@@ -56,8 +38,7 @@ def check_limit(case, limit):
     """Returns "kept", "refused" or the air that's suggested."""
     lines, seconds = plain_answer(case)
     surface = temperatures(case, seconds).surface
-    milder = 1 if Decimal(case["air"]) < Decimal(case["start"]) else -1
-    to_spare = milder * (surface - limit)
+    to_spare = milder(case) * (surface - limit)
     result = run({**case, "surface-limit": limit})
     context = (case, limit, result)
     if result.returncode == 0:
@@ -68,17 +49,18 @@ def check_limit(case, limit):
         return "kept"
 
     assert result.returncode == 3 and not result.stdout, context
-    assert to_spare <= unit(case) / 100 and milder * (limit - Decimal(case["air"])) > 0, context
+    assert to_spare <= unit(case) / 100, context
+    assert milder(case) * (limit - Decimal(case["air"])) > 0, context
     check_shown(case, re.search(r"would be at (\S+) °C", result.stderr)[1], surface)
     suggestion = re.search(r"--air (-?\d+\.\d)\n", result.stderr)
     if not suggestion:
         # Air at the limit always keeps it, so this is only right if that's too near the target.
-        assert milder * (Decimal(case["target"]) - limit) <= Decimal("0.1"), context
+        assert milder(case) * (Decimal(case["target"]) - limit) <= Decimal("0.1"), context
         return "refused"
 
     air = Decimal(suggestion[1])
     assert check_limit({**case, "air": air}, limit) == "kept", context
-    harsher = run({**case, "air": air - milder * Decimal("0.1"), "surface-limit": limit})
+    harsher = run({**case, "air": air - milder(case) * Decimal("0.1"), "surface-limit": limit})
     assert harsher.returncode != 0 and not harsher.stdout, context
     return air
 
@@ -86,7 +68,7 @@ def check_limit(case, limit):
 def check_limits(case, rng):
     """Tries limits at the air, on both sides of the surface, and from there toward the target."""
     air, target = Decimal(case["air"]), Decimal(case["target"])
-    surface = temperatures(case, plain_answer(case)[1]).surface
+    surface = temperatures(case, plain_answer(case).seconds).surface
     limits = [air, surface + (target - surface) * Decimal(rng.random())]
     limits += [surface + unit(case) * Decimal(part) for part in ["-0.011", "0", "0.011"]]
     limits = [Decimal(f"{limit:.15g}") for limit in limits]
@@ -117,5 +99,4 @@ def main():
     assert check_chart(early, 999) == 1000
 
 
-if __name__ == "__main__":
-    main()
+main()
