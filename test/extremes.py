@@ -41,29 +41,27 @@ def run(options):
     return result
 
 
-def check_whole_fruit(options, answer, rng):
-    """Adds a limit or a chart to a command that has an answer, and returns the exit code."""
+def draw_limit_or_chart(rng):
     limit, chart = f"--surface-limit={rng.choice(CELSIUS)}", f"--chart={rng.choice(MINUTES)}"
-    result = run(options + rng.choice([[limit], [chart], [limit, chart]]))
-    if result.returncode == 0:
-        assert result.stdout.startswith(answer), result
-    else:
-        reason = {1: "can't work out", 2: "--(surface-limit|chart)", 3: "can't keep"}
-        assert re.fullmatch(f"cooltime: {reason[result.returncode]}.*\n", result.stderr), result
-        assert not result.stdout, result
-    return result.returncode
+    return rng.choice([[limit], [chart], [limit, chart]])
 
 
-def check_timer(options, answer, rng):
-    """Adds a timer, and perhaps a limit, to a command that has an answer. Returns the exit code."""
+def draw_timer(rng):
     timer, limit = f"--timer={rng.choice(STEPS)}", f"--surface-limit={rng.choice(CELSIUS)}"
-    result = run(options + rng.choice([[timer], [timer, limit]]))
+    return rng.choice([[timer], [timer, limit]])
+
+
+def check_added(options, answer, added):
+    """Adds options to a command that has an answer, and returns the exit code."""
+    names = [option.partition("=")[0] for option in added]
+    result = run(options + added)
     if result.returncode == 0:
         assert result.stdout.startswith(answer), result
-        assert result.stdout.splitlines()[-1].startswith("Set the timer to "), result
+        if "--timer" in names:
+            assert result.stdout.splitlines()[-1].startswith("Set the timer to "), result
     else:
-        reason = {1: "can't work out", 2: "--(surface-limit|timer)", 3: "can't keep"}
-        assert re.fullmatch(f"cooltime: {reason[result.returncode]}.*\n", result.stderr), result
+        reason = {1: "can't work out", 2: "|".join(names), 3: "can't keep"}
+        assert re.fullmatch(f"cooltime: ({reason[result.returncode]}).*\n", result.stderr), result
         assert not result.stdout, result
     return result.returncode
 
@@ -81,8 +79,9 @@ for _ in range(1000):
     if result.returncode == 0:
         assert result.stdout.startswith("Time for"), result
         for _ in range(5):
-            whole_fruit_codes.add(check_whole_fruit(options, result.stdout, whole_fruit_rng))
-            timer_codes.add(check_timer(options, result.stdout, timer_rng))
+            limit_or_chart, timer = draw_limit_or_chart(whole_fruit_rng), draw_timer(timer_rng)
+            whole_fruit_codes.add(check_added(options, result.stdout, limit_or_chart))
+            timer_codes.add(check_added(options, result.stdout, timer))
     else:
         assert result.returncode == 1 and not result.stdout, result
         assert re.fullmatch(r"cooltime: can't .*\n", result.stderr), result
