@@ -1,6 +1,6 @@
 // For claims: what the series says of a problem at a given time, worked out afresh from the
-// operator's numbers. It repeats formulas in cooling.stet on purpose, so that a slip there is
-// caught. A gap is a distance from the air temperature, in °C.
+// operator's numbers. It repeats formulas in curve.stet, cooling.stet and thermometer.stet on
+// purpose, so that a slip there is caught. A gap is a distance from the air temperature, in °C.
 part proofs/sphere
 
 import ./interval { Interval, around, between }
