@@ -30,7 +30,6 @@ These are the ones that neither SPEC.md nor README.md gives.
   temperature may be below -273.15 °C, and that includes the limit.
 - Those numbers are read as finite 64-bit floats, so two temperatures that agree to about 16 figures
   count as equal. The minutes for `--chart` and `--timer` are read as 64-bit integers.
-- If an option is given twice, the last value counts.
 
 ### Refusals
 - The checks go in this order, and the first that fails gives the reason:
